@@ -1,0 +1,12 @@
+# Notes
+## Open questions
+- **How should a budget be met?** SPEC.md doesn't say. One threshold is applied to all kinds, so each request is kept as it is or dropped as a whole, and no kind is exempt. The other choice would be to lower every kind's rate in proportion, which keeps more requests but less of each.
+- **How wide is the random integer?** SPEC.md doesn't say. It has 56 bits and passes a threshold if it's at least as large, as in OpenTelemetry, so that the two can sample the same requests.
+
+## Rules that must always hold
+1. An event is kept exactly when its request's random integer passes the threshold for its kind. So within a request, keeping an event at a low rate means keeping all those at higher rates.
+2. Thinning twice equals thinning once at the stricter threshold.
+3. An event's weight always reflects the strictest threshold that it passed.
+4. What's kept for a budget fits that budget, no request is split by it, and no looser threshold would have fitted.
+5. Every surviving event is in its request's tree once, under its nearest surviving ancestor.
+6. Averaged over the random integers, an estimate is the true count.

@@ -1,0 +1,4 @@
+// Thins related events at different rates, using one shared random integer for each request, so
+// that the kept pieces fit together and true counts can still be estimated.
+
+pub module
