@@ -2,3 +2,13 @@
 // that the kept pieces fit together and true counts can still be estimated.
 
 pub module
+
+must only panic explicitly
+
+import ./core/thresholds
+
+pub type Cutoff = thresholds.Cutoff
+
+pub type Randomness = thresholds.Randomness
+pub type Threshold = thresholds.Threshold
+pub type BadRate = thresholds.BadRate
