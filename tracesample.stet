@@ -5,10 +5,11 @@ pub module
 
 must only panic explicitly
 
+import ./core/policies
 import ./core/thresholds
 
-pub type Cutoff = thresholds.Cutoff
-
 pub type Randomness = thresholds.Randomness
+pub type Cutoff = thresholds.Cutoff
 pub type Threshold = thresholds.Threshold
 pub type BadRate = thresholds.BadRate
+pub type Policy = policies.Policy
