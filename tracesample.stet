@@ -5,6 +5,7 @@ pub module
 
 must only panic explicitly
 
+import ./core/event_records
 import ./core/policies
 import ./core/thresholds
 
@@ -13,3 +14,6 @@ pub type Cutoff = thresholds.Cutoff
 pub type Threshold = thresholds.Threshold
 pub type BadRate = thresholds.BadRate
 pub type Policy = policies.Policy
+pub type Request = event_records.Request
+pub type EventId = event_records.EventId
+pub type Event<T: Owned> = event_records.Event<T>
