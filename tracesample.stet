@@ -3,6 +3,8 @@
 
 pub module
 
+part thinning
+
 must only panic explicitly
 
 import ./core/event_records
