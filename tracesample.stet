@@ -3,7 +3,7 @@
 
 pub module
 
-part thinning
+part thinning, budgets
 
 must only panic explicitly
 

@@ -1,0 +1,100 @@
+// Thinning stored events further, until they fit a size budget.
+
+part of tracesample
+
+// What's left of a store, and the threshold that made it fit. Apply that threshold to the events
+// that arrive later, or a dropped request could come back as a fragment.
+pub data Fitted<T: Owned> { events: List<Event<T>>, threshold: Threshold }
+
+// Drops whole requests, lowest random integer first, until the events' sizes add up to no more than
+// the budget.
+pub fn thin_to_budget<T: Owned>(take events: List<Event<T>>, budget: Size) -> Fitted<T> {
+  claim result.events.sum(event => event.size) <= budget
+  claim is_loosest_fit(old events, budget, result.threshold)
+  claim identical(result.events, survivors(old events, Policy { others: result.threshold }))
+
+  threshold = budget_threshold(events, budget)
+  Fitted { events: thin(events, Policy { others: threshold }), threshold }
+}
+
+// Returns the loosest threshold at which the events fit the budget.
+fn budget_threshold<T: Owned>(events: [Event<T>], budget: Size) -> Threshold {
+  claim is_loosest_fit(events, budget, result)
+
+  var loads = events.map(event => Load { randomness: event.request.randomness, size: event.size })
+  spec unsorted = loads
+  loads.sort_by_int(load => -load.randomness)
+  proof same_size_from(events, unsorted, loads, 0)
+
+  var room = budget
+  for at, load in loads {
+    invariant room == budget - loads[..at].sum(done => done.size)
+
+    // Smaller requests further on might still fit, but picking them by size would skew the
+    // estimates. For the same reason, the cutoff comes from the first to go, not the last to stay.
+    if load.size > room {
+      proof same_size_from(events, unsorted, loads, load.randomness)
+      proof same_size_from(events, unsorted, loads, load.randomness + 1)
+      proof cut_sorted_loads(loads, at)
+      return Threshold { cutoff: load.randomness + 1 }
+    }
+
+    room -= load.size
+  }
+
+  Threshold.keep_all()
+}
+
+data Load { randomness: Randomness, size: Size }
+
+// The events that pass this threshold fit the budget, and those that pass the next looser one
+// don't.
+pub spec fn is_loosest_fit<T: Owned>(
+  events: [Event<T>],
+  budget: Int,
+  threshold: Threshold,
+) -> Bool {
+  size_from(events, threshold.cutoff) <= budget
+    and (threshold.cutoff == 0 or size_from(events, threshold.cutoff - 1) > budget)
+}
+
+// The total size of the events whose random integer is at least `cutoff`.
+pub spec fn size_from<T: Owned>(events: [Event<T>], cutoff: Int) -> Int {
+  events.sum(event => if event.request.randomness >= cutoff { event.size } else { 0 })
+}
+
+spec fn load_from(loads: [Load], cutoff: Int) -> Int {
+  loads.sum(load => if load.randomness >= cutoff { load.size } else { 0 })
+}
+
+proof fn same_size_from<T: Owned>(
+  events: [Event<T>],
+  unsorted: [Load],
+  loads: [Load],
+  cutoff: Int,
+) {
+  require unsorted
+    == events.map(event => Load { randomness: event.request.randomness, size: event.size })
+  require is_permutation(loads, unsorted)
+
+  claim load_from(loads, cutoff) == size_from(events, cutoff)
+
+  permutation_sum(loads, unsorted, load => if load.randomness >= cutoff { load.size } else { 0 })
+}
+
+// In falling order, only earlier loads are above a given one, and none of those is below it.
+proof fn cut_sorted_loads(loads: [Load], at: Int) {
+  require 0 <= at < loads.size
+  require every i in 0..at { loads[i].randomness >= loads[at].randomness }
+  require every i in at..loads.size { loads[i].randomness <= loads[at].randomness }
+
+  spec cutoff = loads[at].randomness
+  claim load_from(loads, cutoff + 1) <= loads[..at].sum(load => load.size)
+  claim load_from(loads, cutoff) >= loads[..at].sum(load => load.size) + loads[at].size
+
+  prove loads == loads[..at] + loads[at..]
+  prove load_from(loads[at..], cutoff + 1) == 0
+  prove load_from(loads[..at], cutoff + 1) <= loads[..at].sum(load => load.size)
+  prove load_from(loads[..at], cutoff) == loads[..at].sum(load => load.size)
+  prove load_from(loads[at..], cutoff) >= loads[at].size
+}
