@@ -3,7 +3,7 @@
 
 pub module
 
-part thinning, budgets
+part thinning, budgets, trees
 
 must only panic explicitly
 

@@ -1,0 +1,135 @@
+// Rebuilding each request's trees from the events that survived.
+
+part of tracesample
+
+// The surviving events of one request, depth first, with siblings in the order they arrived. There
+// can be several roots, as when the request's own root was dropped.
+pub type Trace<T: Owned> { pub readonly request: Request, pub readonly nodes: List<Node<T>> }
+
+pub data Node<T: Owned> {
+  event: Event<T>,
+
+  // The position in `nodes` of the nearest ancestor that survived. A root has none.
+  parent: Size?,
+
+  // How many nodes are above this one.
+  depth: Size,
+
+  // How many ancestors are missing between this node and its parent, or above a root.
+  skipped: Size,
+}
+
+// Events that can't all be right. Carrying on would count some twice, or lose them from the tree.
+pub data Conflict { request_id: Text, reason: ConflictReason }
+
+pub type ConflictReason = mixed_randomness | duplicate_event(EventId) | circular_ancestry
+
+Conflict is Shown {
+  fn text(self) -> Text {
+    match @reason {
+      :mixed_randomness => "request {@request_id} has more than one random integer"
+      :duplicate_event(id) => "request {@request_id} has event {id} more than once"
+      :circular_ancestry => "request {@request_id} has an event that is its own ancestor"
+    }
+  }
+}
+
+// Groups events by request, in the order that each request first appears, and puts each event under
+// its nearest surviving ancestor.
+pub fn rebuild<T: Owned>(take events: List<Event<T>>) -> List<Trace<T>> fails Conflict {
+  var groups = Map<Text, List<Event<T>>>()
+  for event in take events {
+    at = groups.position_or_insert(event.request.id, [])
+    groups.value_at(at).push(event)
+  }
+
+  var traces = List<Trace<T>>()
+  for (request_id, group) in take groups.into_list() {
+    traces.push(trace_of(group) catch reason { fail Conflict { request_id, reason } })
+  }
+
+  traces
+}
+
+fn trace_of<T: Owned>(take events: List<Event<T>>) -> Trace<T> fails ConflictReason {
+  request = copy (events.first() else panic("a group begins with an event")).request
+  var positions = Map<EventId, Size>()
+  for at, event in events {
+    invariant every _, position in positions { position < at }
+
+    if event.request.randomness != request.randomness { fail :mixed_randomness }
+    if positions.put(event.id, at) is not none { fail :duplicate_event(event.id) }
+  }
+
+  links = events.map(event => link_of(event.ancestors, positions))
+  Trace { request, nodes: depth_first(events, links) }
+}
+
+// Where an event belongs. `parent` is a position in the order of arrival.
+data Link { parent: Size?, skipped: Size }
+
+fn link_of(ancestors: [EventId], positions: Map<EventId, Size>) -> Link {
+  // Only missing ancestors are skipped, and the next one up is the parent.
+  claim result.skipped <= ancestors.size
+  claim every id in ancestors[ancestors.size - result.skipped..] { not positions.has(id) }
+  claim if result.skipped == ancestors.size {
+    result.parent is none
+  } else {
+    result.parent is not none
+      and result.parent == positions.get(ancestors[ancestors.size - 1 - result.skipped])
+  }
+
+  for at, id in reverse ancestors {
+    if positions.get(id) is some(parent) {
+      return Link { parent, skipped: ancestors.size - 1 - at }
+    }
+  }
+
+  Link { parent: none, skipped: ancestors.size }
+}
+
+// An event that's waiting for its turn to become a node.
+data Visit { at: Size, parent: Size?, depth: Size }
+
+// This keeps its own stack, since the events decide how deep a tree is.
+fn depth_first<T: Owned>(take events: List<Event<T>>, links: [Link]) -> List<Node<T>>
+    fails ConflictReason {
+  proved require events.size == links.size
+  proved require every link in links {
+    if link.parent is some(parent) { parent < links.size }
+  }
+
+  // Both are filled backward, so that the first to arrive is the first off the stack.
+  var stack = List<Visit>(), children = List.filled(links.size, List<Size>())
+  for at, link in reverse links {
+    invariant every visit in stack { visit.at < links.size and visit.depth == 0 }
+    invariant every row in children {
+      every child in row { child < links.size }
+    }
+
+    if link.parent is some(parent) {
+      children[parent].push(at)
+    } else {
+      stack.push(Visit { at, parent: none, depth: 0 })
+    }
+  }
+
+  var waiting = List<Event<T>?>(), nodes = List<Node<T>>()
+  for event in take events { waiting.push(event) }
+  while stack.pop() is some(Visit { at, parent, depth }) {
+    invariant every visit in stack { visit.at < links.size and visit.depth <= nodes.size }
+
+    event = waiting[at].take() else panic("an event has one parent, so it's visited once")
+    for child in children[at] {
+      invariant every visit in stack { visit.at < links.size and visit.depth <= nodes.size + 1 }
+
+      stack.push(Visit { at: child, parent: nodes.size, depth: depth + 1 })
+    }
+
+    nodes.push(Node { event, parent, depth, skipped: links[at].skipped })
+  }
+
+  // Only a cycle can keep an event from being reached from a root.
+  if nodes.size < links.size { fail :circular_ancestry }
+  nodes
+}

@@ -1,0 +1,106 @@
+import ./samples { Draw, request_of }
+
+fn event_under(ancestors: [EventId], id: EventId, request_id: Str = "a") -> Event<Int> {
+  Event.new(request_of(request_id, 7), id, "http", 0, ancestors: copy ancestors)
+}
+
+// Each node is a dash for each level, its id, and a question mark for each ancestor it skips.
+fn outline(trace: Trace<Int>) -> Text {
+  trace.nodes
+    .map(node => "{"-".repeat(node.depth)}{node.event.id}{"?".repeat(node.skipped)}")
+    .join(" ")
+}
+
+test "a tree is depth first, whatever order its events arrive in" {
+  events = [event_under([1, 2], 4), event_under([1], 3), event_under([1], 2), event_under([], 1)]
+  traces = rebuild(events)
+  expect traces.map(outline) == ["1 -3 -2 --4"]
+  expect traces[0].nodes.map(node => node.parent) == [none, 0, 0, 2]
+}
+
+test "an event goes under its nearest surviving ancestor" {
+  events = [event_under([], 1), event_under([1], 2), event_under([1, 2, 3, 4], 5)]
+  expect rebuild(events).map(outline) == ["1 -2 --5??"]
+}
+
+test "a request whose root was dropped has several roots" {
+  events = [event_under([1], 2), event_under([1, 3], 4), event_under([1, 2], 5)]
+  expect rebuild(events).map(outline) == ["2? -5 4??"]
+}
+
+test "requests stay apart, even with the same event ids and random integer" {
+  traces = rebuild([event_under([1], 2, "b"), event_under([], 1, "a"), event_under([], 3, "b")])
+  expect traces.map(trace => "{trace.request.id}: {outline(trace)}") == ["b: 2? 3", "a: 1"]
+}
+
+expect rebuild(List<Event<Int>>()).is_empty()
+
+fn refusal(events: List<Event<Int>>) -> Text {
+  _ = rebuild(events) catch conflict { return "{conflict}" }
+  "accepted"
+}
+
+test "events that contradict each other are refused" {
+  root = event_under([], 1)
+  expect refusal([root, Event.new(request_of("a", 6), 2, "http", 0)])
+    == "request a has more than one random integer"
+  expect refusal([event_under([], 1, "b"), root, root]) == "request a has event 1 more than once"
+
+  cycle = "request a has an event that is its own ancestor"
+  expect refusal([event_under([1], 1)]) == cycle
+  expect refusal([root, event_under([3], 2), event_under([2], 3)]) == cycle
+}
+
+test "a very deep tree needs no deep stack" {
+  chain = List.filled_by(50_000, at => event_under([u64(at)], u64(at + 1)))
+  expect rebuild(chain.reversed())[0].nodes.last()?.depth == 49_999
+}
+
+// A planned event's id is its position in the plan. Its parent is an earlier one, or else nothing.
+data Planned { parent_pick: u8, is_kept: Bool, arrival: u8 }
+
+fn planned_parent(plan: [Planned], at: Int) -> Int? {
+  pick = Int(plan[at].parent_pick) % (at + 1)
+  if pick == 0 { none } else { at - pick }
+}
+
+fn planned_ancestors(plan: [Planned], at: Int) -> List<EventId> {
+  parent = planned_parent(plan, at) else return []
+  planned_ancestors(plan, parent) + [u64(parent)]
+}
+
+// The model cuts each dropped event out of the whole tree, and lifts its children into its place.
+fn lifted_into(plan: [Planned], parent: Int?, skipped: Int) -> List<(Int, Int)> {
+  var lifted = List<(Int, Int)>()
+  for at, planned in plan {
+    if planned_parent(plan, at) != parent { continue }
+    lifted += if planned.is_kept { [(at, skipped)] } else { lifted_into(plan, at, skipped + 1) }
+  }
+
+  lifted
+}
+
+fn model_outline(plan: [Planned], parent: Int?, depth: Int) -> List<Text> {
+  lifted_into(plan, parent, 0)
+    .sorted_by(((at, _)) => (plan[at].arrival, at))
+    .flat_map(((at, skipped)) => {
+      ["{"-".repeat(depth)}{at}{"?".repeat(skipped)}"] + model_outline(plan, at, depth + 1)
+    })
+}
+
+test "any survivors make the tree that cutting out the others would" (plan: List<Planned>) {
+  var events = List<Event<Int>>()
+  for at, planned in plan {
+    if planned.is_kept {
+      events.push(event_under(planned_ancestors(plan, at), u64(at)))
+    }
+  }
+
+  traces = rebuild(events.sorted_by(event => plan[Int(event.id)].arrival))
+  expect traces.map(outline).join(" | ") == model_outline(plan, none, 0).join(" ")
+  for trace in traces {
+    for at, node in trace.nodes {
+      expect node.parent == trace.nodes[..at].find_last_where(above => above.depth < node.depth)
+    }
+  }
+}
