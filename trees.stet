@@ -133,3 +133,24 @@ fn depth_first<T: Owned>(take events: List<Event<T>>, links: [Link]) -> List<Nod
   if nodes.size < links.size { fail :circular_ancestry }
   nodes
 }
+
+// For events that name only their parents, as most tracers' do. Call it before thinning, and it
+// lists every ancestor that these events show. They come back in the order of `rebuild`.
+pub fn with_full_ancestry<T: Owned>(take events: List<Event<T>>) -> List<Event<T>> fails Conflict {
+  var completed = List<Event<T>>()
+  for trace in take rebuild(events) {
+    start = completed.size
+    for node in take trace.nodes {
+      var event = take node.event
+      if node.parent is some(at) {
+        parent = completed.get(start + at) else panic("a parent comes before its children")
+        inherited = parent.ancestors + [parent.id] + event.ancestors.last_items(node.skipped)
+        if inherited.size > event.ancestors.size { event.ancestors = inherited }
+      }
+
+      completed.push(event)
+    }
+  }
+
+  completed
+}

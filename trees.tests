@@ -56,6 +56,21 @@ test "a very deep tree needs no deep stack" {
   expect rebuild(chain.reversed())[0].nodes.last()?.depth == 49_999
 }
 
+test "events that named only their parents stay connected once their ancestry is filled in" {
+  imported = [event_under([2], 3), event_under([1], 2), event_under([], 1)]
+  expect rebuild(imported.filter(event => event.id != 2)).map(outline) == ["3? 1"]
+
+  completed = with_full_ancestry(imported)
+  expect rebuild(completed.filter(event => event.id != 2)).map(outline) == ["1 -3?"]
+}
+
+test "filling in ancestry keeps what an event already knew" {
+  gap = [event_under([1], 2, "a"), event_under([2, 3], 4, "a")]
+  knows_more = [event_under([], 2, "b"), event_under([1, 2], 3, "b")]
+  expect with_full_ancestry(gap[..] + knows_more).map(event => event.ancestors)
+    == [[1], [1, 2, 3], [], [1, 2]]
+}
+
 // A planned event's id is its position in the plan. Its parent is an earlier one, or else nothing.
 data Planned { parent_pick: u8, is_kept: Bool, arrival: u8 }
 
@@ -103,4 +118,12 @@ test "any survivors make the tree that cutting out the others would" (plan: List
       expect node.parent == trace.nodes[..at].find_last_where(above => above.depth < node.depth)
     }
   }
+}
+
+test "any tree's ancestry can be filled in from its parents" (plan: List<Planned>) {
+  imported =
+    List.filled_by(plan.size, at => event_under(planned_ancestors(plan, at).last_items(1), u64(at)))
+  completed = with_full_ancestry(imported.sorted_by(event => plan[Int(event.id)].arrival))
+  expect completed.sorted_by(event => event.id)
+    == List.filled_by(plan.size, at => event_under(planned_ancestors(plan, at), u64(at)))
 }
