@@ -3,7 +3,7 @@
 
 pub module
 
-part thinning, budgets, trees
+part thinning, budgets, trees, estimates
 
 must only panic explicitly
 
