@@ -63,3 +63,58 @@ test "totals are unbiased" (plan: List<Planned>) {
   truth = plan.sum(one => Int(one.amount))
   expect is_unbiased(plan, truth, traces => estimate_total(traces, event => F64(event.payload)))
 }
+
+test "a combination has the weight of its rarest kind, not the product of the weights" {
+  traces = sampled([planned(:http, 4), planned(:query, 6), planned(:error, 0)], 7)
+  expect estimate_requests_with(traces, ["http", "query"]).value == 4.0
+  expect estimate_requests_with(traces, ["error", "http", "error"]).value == 2.0
+  expect estimate_requests_with(traces, []).value == 1.0
+  expect estimate_requests_with(traces, ["http", "cache"]) == Estimate { value: 0.0, variance: 0.0 }
+}
+
+test "a kind that appears twice counts once, at its looser threshold" {
+  traces = sampled([planned(:query, 7), planned(:query, 4)], 7)
+  expect estimate_requests_with(traces, ["query"]).value == 2.0
+}
+
+test "counts of requests with a combination are unbiased" (plan: List<Planned>, kinds: List<Kind>) {
+  has_all = not plan.is_empty() and kinds.all(kind => plan.any(one => one.kind == kind))
+  names = kinds.map(kind => Text(kind.name))
+  expect is_unbiased(plan, Int(has_all), traces => estimate_requests_with(traces, names))
+}
+
+fn errors_without_queries(traces: [Trace<Int>]) -> Estimate {
+  estimate_requests(traces, events => {
+    events.any(event => event.kind == "error") and not events.any(event => event.kind == "query")
+  })
+}
+
+test "a request that shows its query cancels out those whose queries were dropped" {
+  plan = [planned(:error, 0), planned(:query, 6)]
+  expect errors_without_queries(sampled(plan, each(0..6))).value == 1.0
+  expect errors_without_queries(sampled(plan, each(6, 7))).value == -3.0
+}
+
+test "a condition is asked once for each threshold, about all the events up to it" {
+  var sizes = List<Int>()
+  traces =
+    sampled([planned(:query, 6), planned(:http, 2), planned(:query, 6), planned(:http, 2)], 7)
+  _ = estimate_requests(traces, events => {
+    sizes.push(events.size)
+    true
+  })
+
+  expect sizes == [2, 4]
+}
+
+// A condition is any table of answers, with a row for each count of each kind, taken modulo 2.
+fn row_for(kinds: [Str]) -> Int {
+  Kind.all.sum(kind => (kinds.count(name => name == kind.name) % 2) << Int(kind))
+}
+
+test "counts of requests are unbiased for any condition" (plan: List<Planned>, answers: [Bool; 8]) {
+  is_match = not plan.is_empty() and answers[row_for(plan.map(one => one.kind.name))]
+  expect is_unbiased(plan, Int(is_match), traces => {
+    estimate_requests(traces, events => answers[row_for(events.map(event => event.kind[..]))])
+  })
+}
