@@ -3,6 +3,8 @@
 
 must only panic explicitly
 
+import bytes { Bytes }
+import json { Json }
 import ./thresholds { Randomness, Threshold }
 
 // What all the events of one request share.
@@ -25,6 +27,11 @@ pub type Event<T: Owned> {
   pub readonly threshold: Threshold,
   pub payload: T,
 } where threshold.keeps(request.randomness)
+
+// Stages often run in different programs. Reading refuses an event whose random integer doesn't
+// pass its own threshold.
+pub Event<T: Json + Owned> is Json
+pub Event<T: Bytes<For> + Owned> is Bytes
 
 // Makes an event that hasn't been through any stage, and so stands for just itself.
 pub fn Event.new(

@@ -2,10 +2,12 @@
 
 must only panic explicitly
 
+import bytes { Bytes }
+import json { Json }
 import ./thresholds { Threshold }
 
 // `others` is the threshold for every kind that isn't in `kinds`.
-pub data Policy { others: Threshold, kinds: Map<Text, Threshold> = Map() }
+pub data Policy is Json, Bytes { others: Threshold, kinds: Map<Text, Threshold> = Map() }
 
 pub fn Policy.threshold(self, kind: Str) -> Threshold { @kinds.get(kind) else @others }
 

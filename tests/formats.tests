@@ -1,0 +1,35 @@
+// Passing events and policies between programs, as a user of the package would.
+
+import bytes
+import json
+import tracesample { Event, Policy, Request, Threshold }
+
+const sent = `{"request":{"id":"a","randomness":72057594037927935},"id":2,"ancestors":[1],`
+  + `"kind":"query","size":40,"threshold":{"cutoff":54043195528445952},"payload":"select"}`
+
+test "an event keeps its weight and its exact random integer in JSON" {
+  root = Event.new(Request { id: "a", randomness: (1 << 56) - 1 }, 1, "http", Text("GET /"))
+  event = try root.child(2, "query", "select", size: 40).thinned(Threshold.one_in(4))
+  expect json.encode(event) == sent
+  expect json.decode<Event<Text>>(sent) == event
+}
+
+test "an event that couldn't have passed its own threshold is refused" {
+  forged = sent.replace("72057594037927935", each("54043195528445951", "-1", "72057594037927936"))
+  expect json.decode<Event<Text>>(forged) fails json.Error { .. }
+}
+
+test "an event with no threshold is refused, rather than given a weight of 1" {
+  bare = sent.replace(`"threshold":{"cutoff":54043195528445952},`, "")
+  expect json.decode<Event<Text>>(bare) fails json.Error { .. }
+}
+
+test "any event reads back" (event: Event<Text>) {
+  expect json.decode<Event<Text>>(json.encode(event)) == event
+  expect bytes.try_decode<Event<Text>>(bytes.encode(event)) == event
+}
+
+test "any policy reads back" (policy: Policy) {
+  expect json.decode<Policy>(json.encode(policy)) == policy
+  expect bytes.try_decode<Policy>(bytes.encode(policy)) == policy
+}
