@@ -1,0 +1,49 @@
+// A budget's threshold depends on the random integers themselves, so estimates after it can't be
+// checked by trying a few draws for one request. These tests repeat a whole run many times instead.
+
+import random
+import tracesample { Estimate, Event, Policy, Request, Threshold }
+
+const requests = 100
+
+// Each request has an http event, and a query that's three times as large.
+fn estimate_after(policy: Policy, budget: Size, edit rng: random.Rng) -> Estimate {
+  var events = List<Event<Int>>()
+  for number in 0..requests {
+    root = Event.new(Request { id: "{number}", randomness: rng.below(1 << 56) }, 1, "http", 0)
+    events += [root, root.child(2, "query", 0, size: 3)]
+  }
+
+  fitted = tracesample.thin_to_budget(tracesample.thin(events, policy), budget)
+  tracesample.estimate_requests_with(tracesample.rebuild(fitted.events), ["http"])
+}
+
+fn repeated(policy: Policy, budget: Size, runs: Size) -> List<Estimate> {
+  var rng = random.new(1)
+  List.filled_by(runs, _ => estimate_after(policy, budget, edit rng))
+}
+
+fn mean(estimates: [Estimate]) -> F64 { estimates.sum(one => one.value) / F64(estimates.size) }
+
+// Taking the cutoff from the last request to stay would give a mean of about 111.
+test "a budget with room for only ten requests leaves the mean estimate true" {
+  // The mean of this many runs has a standard error of 0.7.
+  estimates = repeated(Policy { others: Threshold.keep_all() }, 40, 2000)
+  expect (mean(estimates) - 100.0).abs() < 2.5
+}
+
+test "after a stage and a budget, the truth is usually within two standard errors" {
+  policy = Policy {
+    others: Threshold.keep_all(),
+    kinds: Map.of_pairs([("query", Threshold.one_in(4))]),
+  }
+
+  estimates = repeated(policy, 130, 2000)
+  covered = estimates.count(one => (one.value - 100.0).abs() <= 2.0 * one.standard_error())
+  expect 1800 <= covered <= 1960
+
+  // Here the requests with higher integers are also larger, which makes estimates run high: by 3%
+  // with about 55 requests kept. NOTES.md says why that's accepted.
+  typical_error = (estimates.sum(one => one.variance) / F64(estimates.size)).sqrt()
+  expect (mean(estimates) - 100.0).abs() < typical_error / 3.0
+}
