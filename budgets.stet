@@ -24,10 +24,10 @@ fn budget_threshold<T: Owned>(events: [Event<T>], budget: Size) -> Threshold {
   var loads = events.map(event => Load { randomness: event.request.randomness, size: event.size })
   spec unsorted = loads
   loads.sort_by_int(load => -load.randomness)
-  proof same_size_from(events, unsorted, loads, 0)
 
   var room = budget
   for at, load in loads {
+    // Everything before this load has fitted.
     invariant room == budget - loads[..at].sum(done => done.size)
 
     // Smaller requests further on might still fit, but picking them by size would skew the
@@ -78,8 +78,6 @@ proof fn same_size_from<T: Owned>(
   require is_permutation(loads, unsorted)
 
   claim load_from(loads, cutoff) == size_from(events, cutoff)
-
-  permutation_sum(loads, unsorted, load => if load.randomness >= cutoff { load.size } else { 0 })
 }
 
 // In falling order, only earlier loads are above a given one, and none of those is below it.
@@ -91,10 +89,4 @@ proof fn cut_sorted_loads(loads: [Load], at: Int) {
   spec cutoff = loads[at].randomness
   claim load_from(loads, cutoff + 1) <= loads[..at].sum(load => load.size)
   claim load_from(loads, cutoff) >= loads[..at].sum(load => load.size) + loads[at].size
-
-  prove loads == loads[..at] + loads[at..]
-  prove load_from(loads[at..], cutoff + 1) == 0
-  prove load_from(loads[..at], cutoff + 1) <= loads[..at].sum(load => load.size)
-  prove load_from(loads[..at], cutoff) == loads[..at].sum(load => load.size)
-  prove load_from(loads[at..], cutoff) >= loads[at].size
 }

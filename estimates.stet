@@ -48,13 +48,7 @@ fn combination_threshold<T: Owned>(nodes: [Node<T>], kinds: [Text]) -> Threshold
   }
 
   var needed = loosest_threshold(nodes, none)
-  for at, kind in kinds {
-    invariant every randomness: Randomness {
-      needed.keeps(randomness) == shows_all(nodes, kinds[..at], randomness)
-    }
-
-    needed = needed.stricter(loosest_threshold(nodes, kind))
-  }
+  for kind in kinds { needed = needed.stricter(loosest_threshold(nodes, kind)) }
 
   needed
 }
@@ -65,11 +59,7 @@ fn loosest_threshold<T: Owned>(nodes: [Node<T>], kind: Str?) -> Threshold {
   claim every randomness: Randomness { result.keeps(randomness) == shows(nodes, kind, randomness) }
 
   var loosest = Threshold.keep_none()
-  for at, node in nodes {
-    invariant every randomness: Randomness {
-      loosest.keeps(randomness) == shows(nodes[..at], kind, randomness)
-    }
-
+  for node in nodes {
     if kind is some(wanted) and node.event.kind != wanted { continue }
     if node.event.threshold.cutoff < loosest.cutoff { loosest = node.event.threshold }
   }

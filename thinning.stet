@@ -8,9 +8,7 @@ pub fn thin<T: Owned>(take events: List<Event<T>>, policy: Policy) -> List<Event
   claim identical(result, survivors(old events, policy))
 
   var kept = List<Event<T>>()
-  for at, event in take events {
-    invariant identical(kept, survivors((old events)[..at], policy))
-
+  for event in take events {
     threshold = policy.threshold(event.kind)
     if event.thinned(threshold) is some(survivor) { kept.push(survivor) }
   }

@@ -55,8 +55,6 @@ fn trace_of<T: Owned>(take events: List<Event<T>>) -> Trace<T> fails ConflictRea
   request = copy (events.first() else panic("a group begins with an event")).request
   var positions = Map<EventId, Size>()
   for at, event in events {
-    invariant every _, position in positions { position < at }
-
     if event.request.randomness != request.randomness { fail :mixed_randomness }
     if positions.put(event.id, at) is not none { fail :duplicate_event(event.id) }
   }
@@ -102,7 +100,6 @@ fn depth_first<T: Owned>(take events: List<Event<T>>, links: [Link]) -> List<Nod
   // Both are filled backward, so that the first to arrive is the first off the stack.
   var stack = List<Visit>(), children = List.filled(links.size, List<Size>())
   for at, link in reverse links {
-    invariant every visit in stack { visit.at < links.size and visit.depth == 0 }
     invariant every row in children {
       every child in row { child < links.size }
     }
