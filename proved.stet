@@ -1,6 +1,6 @@
 // SPEC.md's guarantees, stated as laws about the package's real functions. Users can't import this.
 
-import ./tracesample { Event, Policy, Randomness, survivors, thin }
+import ./tracesample { Event, Policy, Randomness, survivors, thin, thin_to_budget }
 
 // Within one request, keeping an event at a low rate means keeping all those at higher rates.
 pub proof fn rare_events_bring_common_ones(
@@ -62,4 +62,18 @@ pub proof fn batches_are_independent(a: List<Event<Int>>, b: List<Event<Int>>, p
 
 proof fn survivors_join(a: [Event<Int>], b: [Event<Int>], policy: Policy) {
   claim survivors(a + b, policy) == survivors(a, policy) + survivors(b, policy)
+}
+
+// A budget never keeps one event of a request and drops another.
+pub proof fn budgets_keep_requests_whole(
+  events: List<Event<Int>>,
+  budget: Size,
+  kept: Event<Int>,
+  other: Event<Int>,
+) {
+  require thin_to_budget(events, budget).events.has(kept), events.has(other)
+  require other.request == kept.request
+
+  spec fitted = thin_to_budget(events, budget)
+  claim fitted.events.has(other.after(fitted.threshold))
 }
