@@ -1,7 +1,7 @@
 # Notes
 ## Open questions
 - **How should a budget be met?** SPEC.md doesn't say. One threshold is applied to all kinds, so each request is kept as it is or dropped as a whole, and no kind is exempt. The other choice would be to lower every kind's rate in proportion, which keeps more requests but less of each.
-- **Is a slight bias after a budget acceptable?** A request with a higher integer has more stored events, so it pushes the budget's threshold up, and estimates then run high. In trials that was about a quarter of the standard error with some 55 requests kept (3% of the count), and a seventh with some 400 (1%). Removing it would take a separate threshold for each request. Then a budget could split a request, and there would be no one threshold to apply to late events, so the bias stays.
+- **Is a slight bias after a budget acceptable?** A request with a higher integer has more stored events, so it pushes the budget's threshold up, and estimates then run high. In trials that was about a quarter of the standard error with some 55 requests kept (3% of the count), and a seventh with some 400 (1%). It reached 26% of the count when one request could take a third of the budget. Removing it would take a separate threshold for each request. Then a budget could split a request, and there would be no one threshold to apply to late events, so the bias stays.
 - **How wide is the random integer?** SPEC.md doesn't say. It has 56 bits and passes a threshold if it's at least as large, as in OpenTelemetry, so that the two can sample the same requests.
 
 ## Rules that must always hold
@@ -11,3 +11,9 @@
 4. What's kept for a budget fits that budget, no request is split by it, and no looser threshold would have fitted.
 5. Every surviving event is in its request's tree once, under its nearest surviving ancestor.
 6. Averaged over the random integers, an estimate is the true count, apart from that bias, and from kinds whose rate is 0.
+
+## Other rules
+- Different requests that share a random integer are kept or dropped together by a budget.
+- Once a request doesn't fit a budget, all those with lower integers go too, even small ones that would have fitted. So one very large request can leave much of the budget unused.
+- A rate above 0 and below 1 in 2^56 is refused, rather than rounded.
+- A request with no events is in no count of requests.
