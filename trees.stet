@@ -114,6 +114,7 @@ fn depth_first<T: Owned>(take events: List<Event<T>>, links: [Link]) -> List<Nod
   var waiting = List<Event<T>?>(), nodes = List<Node<T>>()
   for event in take events { waiting.push(event) }
   while stack.pop() is some(Visit { at, parent, depth }) {
+    decreases waiting.count(event => event is not none)
     invariant every visit in stack { visit.at < links.size and visit.depth <= nodes.size }
 
     event = waiting[at].take() else panic("an event has one parent, so it's visited once")

@@ -9,7 +9,12 @@ import ./thresholds { Threshold }
 // `others` is the threshold for every kind that isn't in `kinds`.
 pub data Policy is Json, Bytes { others: Threshold, kinds: Map<Text, Threshold> = Map() }
 
-pub fn Policy.threshold(self, kind: Str) -> Threshold { @kinds.get(kind) else @others }
+pub fn Policy.threshold(self, kind: Str) -> Threshold {
+  claim every listed, threshold in @kinds { listed != kind or result == threshold }
+  claim @kinds.has(kind) or result == @others
+
+  @kinds.get(kind) else @others
+}
 
 // Returns the one policy that does the work of this stage followed by the next.
 pub fn Policy.then(self, next: Policy) -> Policy {
@@ -17,8 +22,18 @@ pub fn Policy.then(self, next: Policy) -> Policy {
     result.threshold(kind) == @threshold(kind).stricter(next.threshold(kind))
   }
 
+  listed = @kinds.keys() + next.kinds.keys()
   var kinds = Map<Text, Threshold>()
-  for kind, threshold in @kinds { kinds[kind] = threshold.stricter(next.threshold(kind)) }
-  for kind, threshold in next.kinds { kinds[kind] = @threshold(kind).stricter(threshold) }
+  for at, kind in listed {
+    // Each kind so far has an entry, and every entry is right.
+    invariant every done in listed[..at] { kinds.has(done) }
+    invariant every done, both in kinds { both == @threshold(done).stricter(next.threshold(done)) }
+
+    kinds[kind] = @threshold(kind).stricter(next.threshold(kind))
+  }
+
+  // So a kind with no entry is one that neither stage lists.
+  prove every kind, _ in @kinds { kinds.has(kind) }
+  prove every kind, _ in next.kinds { kinds.has(kind) }
   Policy { others: @others.stricter(next.others), kinds }
 }
