@@ -33,7 +33,10 @@ fn budget_threshold<T: Owned>(events: [Event<T>], budget: Size) -> Threshold {
     // Smaller requests further on might still fit, but picking them by size would skew the
     // estimates. For the same reason, the cutoff comes from the first to go, not the last to stay.
     if load.size > room {
+      // The events are too large at this integer.
       proof same_size_from(events, unsorted, loads, load.randomness)
+
+      // They fit just above it.
       proof same_size_from(events, unsorted, loads, load.randomness + 1)
       proof cut_sorted_loads(loads, at)
       return Threshold { cutoff: load.randomness + 1 }
