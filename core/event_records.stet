@@ -43,6 +43,8 @@ pub fn Event.new(
   take ancestors: List<EventId> = [],
 ) -> Event<T> {
   claim result.threshold == Threshold.keep_all()
+  claim result.request == old request and result.id == id and result.ancestors == old ancestors
+  claim result.kind == old kind and result.size == size and identical(result.payload, old payload)
 
   Event { request, id, ancestors, kind, size, threshold: Threshold.keep_all(), payload }
 }
@@ -57,6 +59,8 @@ pub fn Event.child(
   size: Size = 1,
 ) -> Event<T> {
   claim result.request == @request and result.threshold == Threshold.keep_all()
+  claim result.id == id and result.ancestors == @ancestors + [@id]
+  claim result.kind == old kind and result.size == size and identical(result.payload, old payload)
 
   Event.new(@request, id, kind, payload, size, @ancestors + [@id])
 }
@@ -71,7 +75,11 @@ pub fn Event.thinned(take self, threshold: Threshold) -> Event<T>? {
   Event { ..take self, threshold: strictest }
 }
 
-pub fn Event.passes(self, threshold: Threshold) -> Bool { threshold.keeps(@request.randomness) }
+pub fn Event.passes(self, threshold: Threshold) -> Bool {
+  claim result == (@request.randomness >= threshold.cutoff)
+
+  threshold.keeps(@request.randomness)
+}
 
 // How many events this one stands for.
 pub fn Event.weight(self) -> F64 { @threshold.weight() }

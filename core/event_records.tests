@@ -33,3 +33,15 @@ test "a child knows its request and its ancestors, and starts with a weight of 1
   expect leaf.id == 3 and leaf.kind == "query" and leaf.payload == "select" and leaf.size == 40
   expect leaf.weight() == 1.0
 }
+
+test "a child that's given no size counts for 1, whatever its parent's size" {
+  root = Event<Text>.new(Request { id: "a", randomness: 0 }, 1, "http", "GET /", size: each(0, 40))
+  expect root.child(2, "query", "select").size == 1
+}
+
+test "a child lists all its ancestors, however deep it is" {
+  var event = event_with(0)
+  for id in 2..=1000 { event = event.child(u64(id), "rpc", "cart") }
+
+  expect event.ancestors == List.filled_by(999, at => u64(at + 1))
+}

@@ -62,7 +62,12 @@ pub fn Threshold.from_rate(rate: F64) -> Threshold fails BadRate {
   Threshold { cutoff: outcomes - passing }
 }
 
-pub fn Threshold.keeps(self, randomness: Randomness) -> Bool { randomness >= @cutoff }
+pub fn Threshold.keeps(self, randomness: Randomness) -> Bool {
+  // The laws of stages are worded with this function, so it needs a claim of its own.
+  claim result == (randomness >= @cutoff)
+
+  randomness >= @cutoff
+}
 
 // Returns whichever of the two keeps less.
 pub fn Threshold.stricter(self, other: Threshold) -> Threshold {
