@@ -82,7 +82,11 @@ pub fn Event.passes(self, threshold: Threshold) -> Bool {
 }
 
 // How many events this one stands for.
-pub fn Event.weight(self) -> F64 { @threshold.weight() }
+pub fn Event.weight(self) -> F64 {
+  claim @threshold.is_balanced_by(result)
+
+  @threshold.weight()
+}
 
 // What an event becomes by passing a threshold: the same, with the stricter of the two thresholds.
 pub spec fn Event.after(self, threshold: Threshold) -> Event<T> {

@@ -45,3 +45,16 @@ test "a child lists all its ancestors, however deep it is" {
 
   expect event.ancestors == List.filled_by(999, at => u64(at + 1))
 }
+
+test "an event that was kept at a low rate has that rate's whole weight" {
+  // The nearest threshold to one in a billion passes 72,057,594 integers, and not 72,057,594.04.
+  (count, weight) =
+    each((10_000, "10000.00"), (1_000_000, "1000000.00"), (1_000_000_000, "1000000000.53"))
+  event = try event_with(outcomes - 1).thinned(Threshold.one_in(count))
+  expect event.weight().to_fixed(2) == weight
+}
+
+test "one in a power of two gives an event exactly that weight, down to the lowest rate" {
+  count = 1 << each(0..=56)
+  expect event_with(outcomes - 1).thinned(Threshold.one_in(count))?.weight() == F64(count)
+}

@@ -83,4 +83,13 @@ pub fn Threshold.stricter(self, other: Threshold) -> Threshold {
 pub fn Threshold.rate(self) -> F64 { F64(outcomes - @cutoff) / F64(outcomes) }
 
 // How many events each one that passed stands for. It's infinite if nothing can pass.
-pub fn Threshold.weight(self) -> F64 { F64(outcomes) / F64(outcomes - @cutoff) }
+pub fn Threshold.weight(self) -> F64 {
+  claim if @cutoff < outcomes { @is_balanced_by(result) }
+
+  F64(outcomes) / F64(outcomes - @cutoff)
+}
+
+// At this weight, the random integers that pass stand for all that there are, apart from rounding.
+pub spec fn Threshold.is_balanced_by(self, weight: F64) -> Bool {
+  (weight * F64(outcomes - @cutoff) / F64(outcomes) - 1.0).abs() <= 1e-14
+}

@@ -52,3 +52,13 @@ test "the stricter threshold is the one with the lower rate" {
   (common, rare) = (Threshold.one_in(2), Threshold.one_in(50))
   expect common.stricter(rare) == rare and rare.stricter(common) == rare
 }
+
+test "a low rate is as near as a threshold can be" {
+  expect Threshold.from_rate(1e-4).cutoff == outcomes - 7_205_759_403_793
+  expect Threshold.from_rate(1e-9).cutoff == outcomes - 72_057_594
+}
+
+test "a rate that's a power of two is exact" {
+  power = each(0..=56)
+  expect Threshold.from_rate(1.0 / F64(1 << power)).cutoff == outcomes - (outcomes >> power)
+}
