@@ -1,4 +1,4 @@
-import ./samples { Draw, request_of }
+import ./samples { Draw, from_eighth, policy_of, request_of }
 
 fn event_under(ancestors: [EventId], id: EventId, request_id: Str = "a") -> Event<Int> {
   Event.new(request_of(request_id, 7), id, "http", 0, ancestors: copy ancestors)
@@ -51,6 +51,29 @@ test "events that contradict each other are refused" {
   expect refusal([root, event_under([3], 2), event_under([2], 3)]) == cycle
 }
 
+test "a second random integer is refused, whether it's higher or lower, and wherever it comes" {
+  var events = List.filled_by(4, at => event_under([], u64(at)))
+  odd = Request { id: "a", randomness: events[0].request.randomness + each(-1, 1) }
+  events.insert(each(0..=4), Event.new(odd, 9, "http", 0))
+  expect refusal(events) == "request a has more than one random integer"
+}
+
+test "an id is refused the second time, even on a different event" {
+  var events = List.filled_by(4, at => event_under([], u64(at), if at == 1 { "b" } else { "a" }))
+  id: EventId = each(0, 2, 3)
+  events.insert(each(0..=4), Event.new(request_of("a", 7), id, "query", 5, ancestors: [9]))
+  expect refusal(events) == "request a has event {id} more than once"
+}
+
+test "an event finds its root across hundreds of dropped ancestors" {
+  var chain: List<Event<Int>> = [event_under([], 0)]
+  for id in 1..=300 {
+    chain.push(chain[id - 1].child(u64(id), if id == 300 { "error" } else { "query" }, 0))
+  }
+
+  expect rebuild(thin(chain, policy_of([0, 8, 0]))).map(outline) == ["0 -300{"?".repeat(299)}"]
+}
+
 test "a very deep tree needs no deep stack" {
   chain = List.filled_by(50_000, at => event_under([u64(at)], u64(at + 1)))
   expect rebuild(chain.reversed())[0].nodes.last()?.depth == 49_999
@@ -69,6 +92,15 @@ test "filling in ancestry keeps what an event already knew" {
   knows_more = [event_under([], 2, "b"), event_under([1, 2], 3, "b")]
   expect with_full_ancestry(gap[..] + knows_more).map(event => event.ancestors)
     == [[1], [1, 2, 3], [], [1, 2]]
+}
+
+test "a thinned event keeps its weight and all else when its ancestry is filled in" {
+  leaf = Event.new(request_of("a", 7), 3, "query", 42, size: 40, ancestors: [2])
+  var expected = try leaf.thinned(from_eighth(6))
+  completed = with_full_ancestry([expected, event_under([1], 2)])
+  expected.ancestors = [1, 2]
+  expect completed == [event_under([1], 2), expected]
+  expect completed[1].weight() == 4.0
 }
 
 // A planned event's id is its position in the plan. Its parent is an earlier one, or else nothing.
@@ -126,4 +158,57 @@ test "any tree's ancestry can be filled in from its parents" (plan: List<Planned
   completed = with_full_ancestry(imported.sorted_by(event => plan[Int(event.id)].arrival))
   expect completed.sorted_by(event => event.id)
     == List.filled_by(plan.size, at => event_under(planned_ancestors(plan, at), u64(at)))
+}
+
+// Three requests, which use the same event ids. The first two share a random integer.
+type Plans = [List<Planned>; 3]
+
+// Makes the events as a user would, with `child`, and mixes the requests together. The queries are
+// the events that aren't to be kept.
+fn grown(plans: Plans) -> List<Event<Int>> {
+  var events = List<Event<Int>>()
+  for number, plan in plans {
+    start = events.size
+    for at, planned in plan {
+      kind = if not planned.is_kept { "query" } else if at % 2 == 0 { "http" } else { "error" }
+      event = if planned_parent(plan, at) is some(parent) {
+        events[start + parent].child(u64(at), kind, number, size: at)
+      } else {
+        Event.new(request_of("{number}", 6 + number / 2), u64(at), kind, number, size: at)
+      }
+
+      events.push(event)
+    }
+  }
+
+  events.sorted_by(event => plans[event.payload][Int(event.id)].arrival)
+}
+
+fn by_request_and_id(events: [Event<Int>]) -> List<Event<Int>> {
+  events.sorted_by(event => (event.payload, event.id))
+}
+
+test "mixed requests each get their own tree, of the events just as a stage left them" (
+  plans: Plans,
+) {
+  kept = thin(grown(plans), policy_of([4, 8, 6]))
+  var numbers = List<Int>()
+  for event in kept { numbers.push_unique(event.payload) }
+
+  traces = rebuild(kept)
+  expect traces.map(outline)
+    == numbers.map(number => model_outline(plans[number], none, 0).join(" "))
+  expect traces.all(trace => trace.nodes.all(node => node.event.request == trace.request))
+  expect by_request_and_id(traces.flat_map(trace => trace.nodes.map(node => node.event)))
+    == by_request_and_id(kept)
+}
+
+test "filling in mixed requests restores their ancestry, and changes nothing else" (plans: Plans) {
+  whole = thin(grown(plans), policy_of([4, 2, 6]))
+  var imported = copy whole
+  for edit event in imported { event.ancestors = copy event.ancestors.last_items(1) }
+
+  expect with_full_ancestry(imported)
+    == rebuild(whole).flat_map(trace => trace.nodes.map(node => node.event))
+  expect by_request_and_id(with_full_ancestry(imported)) == by_request_and_id(whole)
 }
