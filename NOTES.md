@@ -17,3 +17,4 @@
 - Once a request doesn't fit a budget, all those with lower integers go too, even small ones that would have fitted. So one very large request can leave much of the budget unused.
 - A rate above 0 and below 1 in 2^56 is refused, rather than rounded.
 - A request with no events is in no count of requests.
+- Only the events that are there can form a cycle. Lists of ancestors that disagree in another way, such as on the order of missing events, are accepted, and each event is placed by its own list.

@@ -7,6 +7,7 @@ part thinning, budgets, trees, estimates
 
 must only panic explicitly
 
+import graph { Graph }
 import ./core/event_records
 import ./core/policies
 import ./core/thresholds

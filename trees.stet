@@ -60,7 +60,47 @@ fn trace_of<T: Owned>(take events: List<Event<T>>) -> Trace<T> fails ConflictRea
   }
 
   links = events.map(event => link_of(event.ancestors, positions))
+
+  // `depth_first` finds a cycle of parents. The slower search is for any other cycle, which would
+  // become one of parents as soon as a later stage dropped the events in between.
+  if not agree_with_parents(events, links) and has_cycle(events, positions) {
+    fail :circular_ancestry
+  }
+
   Trace { request, nodes: depth_first(events, links) }
+}
+
+// Whether all that each event lists above its parent is listed by that parent too. That's so if the
+// events were made by `child`, or name only their parents.
+fn agree_with_parents<T: Owned>(events: [Event<T>], links: [Link]) -> Bool {
+  proved require events.size == links.size
+  proved require every at, link in links {
+    if link.parent is some(parent) {
+      parent < events.size and link.skipped < events[at].ancestors.size
+    }
+  }
+
+  for at, link in links {
+    parent = link.parent else continue
+    listed = events[at].ancestors
+    if not events[parent].ancestors.ends_with(listed[..listed.size - 1 - link.skipped]) {
+      return false
+    }
+  }
+
+  true
+}
+
+// Whether an event lists itself as an ancestor, directly or through others that are here.
+fn has_cycle<T: Owned>(events: [Event<T>], positions: Map<EventId, Size>) -> Bool {
+  listed = Graph.of(events, (edit edges, event) => {
+    for id in event.ancestors {
+      if positions.get(id) is some(above) { edges.add(above) }
+    }
+  })
+
+  _ = listed.reverse_toposort() catch _ { return true }
+  false
 }
 
 // Where an event belongs. `parent` is a position in the order of arrival.

@@ -51,6 +51,62 @@ test "events that contradict each other are refused" {
   expect refusal([root, event_under([3], 2), event_under([2], 3)]) == cycle
 }
 
+test "a cycle is refused even if no event's parent is on it" {
+  cycle = "request a has an event that is its own ancestor"
+  expect refusal([event_under([1, 2], 1), event_under([], 2)]) == cycle
+  expect refusal([event_under([3, 2], 1), event_under([], 2), event_under([1], 3)]) == cycle
+  expect refusal([event_under([3, 2], 1), event_under([], 2), event_under([1, 2], 3)]) == cycle
+}
+
+test "an event may list more ancestors than its parent does" {
+  events = [event_under([1, 2], 3), event_under([], 2), event_under([], 1)]
+  expect rebuild(events).map(outline) == ["2 -3 1"]
+}
+
+// Whether following the lists from `event` leads to `goal`, in at most this many steps.
+fn leads_to(events: [Event<Int>], event: Event<Int>, goal: EventId, steps: Int) -> Bool {
+  steps > 0 and events.any(above => {
+    event.ancestors.has(above.id) and (above.id == goal or leads_to(events, above, goal, steps - 1))
+  })
+}
+
+// Events 0 to 2 each list any two ancestors or fewer. One of those may be 3, which is missing.
+test "events are refused exactly when they list one another in a cycle" {
+  var lists: List<List<EventId>> = [[]]
+  for parent in 0..4 {
+    lists.push([u64(parent)])
+    for above in 0..4 { lists.push([u64(above), u64(parent)]) }
+  }
+
+  for first in lists {
+    for second in lists {
+      for third in lists {
+        events = [event_under(first, 0), event_under(second, 1), event_under(third, 2)]
+        is_circular = events.any(event => leads_to(events, event, event.id, 3))
+        expect refusal(events)
+          == if is_circular {
+            "request a has an event that is its own ancestor"
+          } else {
+            "accepted"
+          }
+      }
+    }
+  }
+}
+
+// An event that lists any of the first few ids, which may contradict the others.
+data Tangled { ancestors: FewAncestors, is_kept: Bool }
+type FewAncestors = List<Draw> where it.size <= 3
+
+test "what's accepted is still accepted once it's filled in, or thinned" (tangle: [Tangled; 4]) {
+  events = List.filled_by(4, at => event_under(tangle[at].ancestors.map(id => u64(id)), u64(at)))
+  if refusal(events) != "accepted" { return }
+  for stored in [events, with_full_ancestry(events)] {
+    expect refusal(stored) == "accepted"
+    expect refusal(stored.filter(event => tangle[Int(event.id)].is_kept)) == "accepted"
+  }
+}
+
 test "a second random integer is refused, whether it's higher or lower, and wherever it comes" {
   var events = List.filled_by(4, at => event_under([], u64(at)))
   odd = Request { id: "a", randomness: events[0].request.randomness + each(-1, 1) }
