@@ -37,14 +37,36 @@ Conflict is Shown {
 // Groups events by request, in the order that each request first appears, and puts each event under
 // its nearest surviving ancestor.
 pub fn rebuild<T: Owned>(take events: List<Event<T>>) -> List<Trace<T>> fails Conflict {
+  // Each request has one trace, which is made of just its events.
+  claim if succeeds { result.all_distinct(trace => trace.request.id) }
+  claim if succeeds {
+    every event in old events {
+      any trace in result { trace.request.id == event.request.id }
+    }
+  }
+
+  claim if succeeds {
+    every trace in result { is_trace_of(trace, in_request(old events, trace.request.id)) }
+  }
+
   var groups = Map<Text, List<Event<T>>>()
-  for event in take events {
+  for arrived, event in take events {
+    invariant every done in (old events)[..arrived] { groups.has(done.request.id) }
+    invariant every request_id, group in groups {
+      group.size > 0 and identical(group, in_request((old events)[..arrived], request_id))
+    }
+
     at = groups.position_or_insert(event.request.id, [])
     groups.value_at(at).push(event)
   }
 
   var traces = List<Trace<T>>()
-  for (request_id, group) in take groups.into_list() {
+  spec request_ids = groups.keys()
+  for at, (request_id, group) in take groups.into_list() {
+    invariant traces.size == at
+    invariant every done, trace in traces { trace.request.id == request_ids[done] }
+    invariant every trace in traces { is_trace_of(trace, in_request(old events, trace.request.id)) }
+
     traces.push(trace_of(group) catch reason { fail Conflict { request_id, reason } })
   }
 
@@ -52,9 +74,17 @@ pub fn rebuild<T: Owned>(take events: List<Event<T>>) -> List<Trace<T>> fails Co
 }
 
 fn trace_of<T: Owned>(take events: List<Event<T>>) -> Trace<T> fails ConflictReason {
+  proved require every event in events { event.request.id == events[0].request.id }
+
+  claim if succeeds { is_trace_of(result, old events) }
+
   request = copy (events.first() else panic("a group begins with an event")).request
   var positions = Map<EventId, Size>()
   for at, event in events {
+    invariant every done in 0..at { events[done].request.randomness == request.randomness }
+    invariant every done in 0..at { positions.get(events[done].id) == done }
+    invariant every id, done in positions { done < at and events[done].id == id }
+
     if event.request.randomness != request.randomness { fail :mixed_randomness }
     if positions.put(event.id, at) is not none { fail :duplicate_event(event.id) }
   }
@@ -137,12 +167,24 @@ fn depth_first<T: Owned>(take events: List<Event<T>>, links: [Link]) -> List<Nod
     if link.parent is some(parent) { parent < links.size }
   }
 
+  proved require every at, link in links { is_linked(events, events[at], link) }
+
+  claim if succeeds { is_permutation(events_of(result), old events) }
+  claim if succeeds {
+    every at in 0..result.size { is_placed(old events, result, at) }
+  }
+
+  spec given = events
+
   // Both are filled backward, so that the first to arrive is the first off the stack.
   var stack = List<Visit>(), children = List.filled(links.size, List<Size>())
   for at, link in reverse links {
-    invariant every row in children {
-      every child in row { child < links.size }
+    invariant children.size == links.size
+    invariant every parent, row in children {
+      every child in row { child < links.size and links[child].parent == parent }
     }
+
+    invariant every visit in stack { is_due(given, links, [], visit) }
 
     if link.parent is some(parent) {
       children[parent].push(at)
@@ -152,19 +194,40 @@ fn depth_first<T: Owned>(take events: List<Event<T>>, links: [Link]) -> List<Nod
   }
 
   var waiting = List<Event<T>?>(), nodes = List<Node<T>>()
-  for event in take events { waiting.push(event) }
+  for at, event in take events {
+    invariant waiting.size == at
+      and every done in 0..at { identical(waiting[done], some(given[done])) }
+
+    waiting.push(event)
+  }
+
   while stack.pop() is some(Visit { at, parent, depth }) {
     decreases waiting.count(event => event is not none)
     invariant every visit in stack { visit.at < links.size and visit.depth <= nodes.size }
+    invariant waiting.size == given.size
+    invariant every i, slot in waiting {
+      if slot is some(event) { identical(event, given[i]) }
+    }
+
+    invariant nodes.size + waiting.count(event => event is not none) == given.size
+    invariant every one in given {
+      events_of(nodes).count_of(one) + waiting.count_of(some(one)) == given.count_of(one)
+    }
+
+    invariant every node in nodes { given.count_of(node.event) > 0 }
+    invariant every visit in stack { is_due(given, links, nodes, visit) }
+    invariant every done in 0..nodes.size { is_placed(given, nodes, done) }
 
     event = waiting[at].take() else panic("an event has one parent, so it's visited once")
+    node = Node { event, parent, depth, skipped: links[at].skipped }
     for child in children[at] {
+      invariant every visit in stack { is_due(given, links, nodes + [node], visit) }
       invariant every visit in stack { visit.at < links.size and visit.depth <= nodes.size + 1 }
 
       stack.push(Visit { at: child, parent: nodes.size, depth: depth + 1 })
     }
 
-    nodes.push(Node { event, parent, depth, skipped: links[at].skipped })
+    nodes.push(node)
   }
 
   // Only a cycle can keep an event from being reached from a root.
