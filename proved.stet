@@ -1,6 +1,8 @@
 // SPEC.md's guarantees, stated as laws about the package's real functions. Users can't import this.
 
-import ./tracesample { Event, Policy, Randomness, survivors, thin, thin_to_budget }
+import ./tracesample {
+  Event, Policy, Randomness, survivors, thin, thin_to_budget, with_full_ancestry,
+}
 
 // Within one request, keeping an event at a low rate means keeping all those at higher rates.
 pub proof fn rare_events_bring_common_ones(
@@ -76,4 +78,17 @@ pub proof fn budgets_keep_requests_whole(
 
   spec fitted = thin_to_budget(events, budget)
   claim fitted.events.has(other.after(fitted.threshold))
+}
+
+// Filling in ancestry never changes what an event stands for.
+pub proof fn filling_in_keeps_thresholds(events: List<Event<Int>>) {
+  claim if with_full_ancestry(events) returns completed {
+    every event in completed {
+      any given in events {
+        given.request == event.request
+          and given.id == event.id
+          and given.threshold == event.threshold
+      }
+    }
+  }
 }

@@ -4,6 +4,14 @@ part of tracesample
 
 pub spec fn events_of<T: Owned>(nodes: [Node<T>]) -> [Event<T>] { nodes.map(node => node.event) }
 
+pub spec fn all_events<T: Owned>(traces: [Trace<T>]) -> [Event<T>] {
+  traces.flat_map(trace => events_of(trace.nodes))
+}
+
+pub spec fn without_ancestors<T: Owned>(events: [Event<T>]) -> [Event<T>] {
+  events.map(event => event.without_ancestors())
+}
+
 pub spec fn in_request<T: Owned>(events: [Event<T>], request_id: Str) -> [Event<T>] {
   events.filter(event => event.request.id == request_id)
 }
@@ -64,4 +72,45 @@ spec fn is_due<T: Owned>(
     and placed < nodes.size
     and nodes[placed].event.id == events[parent].id
     and visit.depth == nodes[placed].depth + 1
+}
+
+proof fn traces_hold_every_event<T: Owned>(traces: [Trace<T>], events: [Event<T>]) {
+  require traces.all_distinct(trace => trace.request.id)
+  require every event in events {
+    any trace in traces { trace.request.id == event.request.id }
+  }
+
+  require every trace in traces { is_trace_of(trace, in_request(events, trace.request.id)) }
+
+  claim is_permutation(all_events(traces), events)
+
+  prove every event in all_events(traces) + events {
+    all_events(traces).count_of(event) == events.count_of(event)
+  } by {
+    counted_in_its_own_trace(traces, events, event)
+  }
+}
+
+// Only its own request's trace has an event, and has it as often as it was given.
+proof fn counted_in_its_own_trace<T: Owned>(
+  traces: [Trace<T>],
+  events: [Event<T>],
+  event: Event<T>,
+) {
+  require traces.all_distinct(trace => trace.request.id)
+  require every trace in traces {
+    is_permutation(events_of(trace.nodes), in_request(events, trace.request.id))
+  }
+
+  spec has_trace = any trace in traces { trace.request.id == event.request.id }
+  claim all_events(traces).count_of(event) == if has_trace { events.count_of(event) } else { 0 }
+
+  if traces.last() is some(last) {
+    earlier = traces[..traces.size - 1]
+    counted_in_its_own_trace(earlier, events, event)
+    prove identical(all_events(traces), all_events(earlier) + events_of(last.nodes))
+    permutation_count_of(events_of(last.nodes), in_request(events, last.request.id), event)
+    prove in_request(events, last.request.id).count_of(event)
+      == if last.request.id == event.request.id { events.count_of(event) } else { 0 }
+  }
 }

@@ -238,10 +238,30 @@ fn depth_first<T: Owned>(take events: List<Event<T>>, links: [Link]) -> List<Nod
 // For events that name only their parents, as most tracers' do. Call it before thinning, and it
 // lists every ancestor that these events show. They come back in the order of `rebuild`.
 pub fn with_full_ancestry<T: Owned>(take events: List<Event<T>>) -> List<Event<T>> fails Conflict {
+  // Nothing changes but the ancestors, so each event keeps its weight.
+  claim if succeeds {
+    is_permutation(without_ancestors(result), without_ancestors(old events))
+  }
+
+  traces = rebuild(events)
+  spec rebuilt = traces
+  proof traces_hold_every_event(rebuilt, old events)
+
   var completed = List<Event<T>>()
-  for trace in take rebuild(events) {
+  for number, trace in take traces {
+    invariant identical(
+      without_ancestors(completed),
+      without_ancestors(all_events(rebuilt[..number])),
+    )
+
     start = completed.size
-    for node in take trace.nodes {
+    spec before = completed
+    for done, node in take trace.nodes {
+      invariant identical(
+        without_ancestors(completed),
+        without_ancestors(before) + without_ancestors(events_of(rebuilt[number].nodes[..done])),
+      )
+
       var event = take node.event
       if node.parent is some(at) {
         parent = completed.get(start + at) else panic("a parent comes before its children")
@@ -253,5 +273,6 @@ pub fn with_full_ancestry<T: Owned>(take events: List<Event<T>>) -> List<Event<T
     }
   }
 
+  proof permutation_map(all_events(rebuilt), old events, event => event.without_ancestors())
   completed
 }

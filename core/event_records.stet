@@ -96,3 +96,6 @@ pub spec fn Event.after(self, threshold: Threshold) -> Event<T> {
     self
   }
 }
+
+// For claims that only an event's ancestors have changed.
+pub spec fn Event.without_ancestors(self) -> Event<T> { Event { ..self, ancestors: [] } }
