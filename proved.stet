@@ -1,7 +1,8 @@
 // SPEC.md's guarantees, stated as laws about the package's real functions. Users can't import this.
 
 import ./tracesample {
-  Event, Policy, Randomness, survivors, thin, thin_to_budget, with_full_ancestry,
+  Event, Policy, Randomness, EventId, are_consistent, survivors, thin, thin_to_budget,
+  with_full_ancestry,
 }
 
 // Within one request, keeping an event at a low rate means keeping all those at higher rates.
@@ -91,4 +92,36 @@ pub proof fn filling_in_keeps_thresholds(events: List<Event<Int>>) {
       }
     }
   }
+}
+
+// `rebuild` accepts any consistent events. These laws show that real ones are: a request grows by
+// `child` from events that are consistent, and they stay so through any stage or budget.
+pub proof fn children_are_consistent(
+  events: List<Event<Int>>,
+  parent: Event<Int>,
+  id: EventId,
+  kind: Text,
+  payload: Int,
+  size: Size,
+) {
+  require are_consistent(events), events.has(parent)
+  require every event in events {
+    event.request.id != parent.request.id or (event.id != id and not event.ancestors.has(id))
+  }
+
+  claim are_consistent(events + [parent.child(id, kind, payload, size)])
+}
+
+pub proof fn stages_keep_events_consistent(events: List<Event<Int>>, policy: Policy) {
+  require are_consistent(events)
+
+  claim are_consistent(thin(events, policy))
+}
+
+pub proof fn budgets_keep_events_consistent(events: List<Event<Int>>, budget: Size) {
+  require are_consistent(events)
+
+  claim are_consistent(thin_to_budget(events, budget).events)
+
+  stages_keep_events_consistent(events, Policy { others: thin_to_budget(events, budget).threshold })
 }

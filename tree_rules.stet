@@ -50,6 +50,54 @@ pub spec fn skips_only_missing<T: Owned>(
   }
 }
 
+// Within each request, these could be any of the events that `child` made from its roots.
+pub spec fn are_consistent<T: Owned>(events: [Event<T>]) -> Bool {
+  events.all_distinct(event => (event.request.id, event.id)) and every event in events {
+    every other in events {
+      other.request.id != event.request.id or agrees_with(event, other)
+    }
+  }
+}
+
+// They share a random integer, and if `other` is listed as an ancestor, the ids before it are just
+// its own ancestors.
+pub spec fn agrees_with<T: Owned>(event: Event<T>, other: Event<T>) -> Bool {
+  event.request.randomness == other.request.randomness and every at, id in event.ancestors {
+    id != other.id or other.ancestors == event.ancestors[..at]
+  }
+}
+
+spec fn parents_list_fewer<T: Owned>(events: [Event<T>], links: [Link]) -> Bool {
+  events.size == links.size and every at, link in links {
+    if link.parent is some(parent) {
+      parent < events.size and events[parent].ancestors.size < events[at].ancestors.size
+    }
+  }
+}
+
+spec fn is_stacked(stack: [Visit], at: Int) -> Bool {
+  any visit in stack { visit.at == at }
+}
+
+// An event can't be waiting on a parent that's waiting on a parent, and so on without end.
+proof fn none_waits_forever<T: Owned>(
+  events: [Event<T>],
+  links: [Link],
+  waiting: [Event<T>?],
+  at: Int,
+) {
+  require parents_list_fewer(events, links), waiting.size == links.size, 0 <= at < links.size
+  require every i, slot in waiting {
+    slot is none or (links[i].parent is some(parent) and waiting[parent] is not none)
+  }
+
+  decreases events[at].ancestors.size
+
+  claim waiting[at] is none
+
+  if links[at].parent is some(parent) { none_waits_forever(events, links, waiting, parent) }
+}
+
 // The link leads to the event's nearest ancestor among these, if it has one.
 spec fn is_linked<T: Owned>(events: [Event<T>], event: Event<T>, link: Link) -> Bool {
   if not skips_only_missing(events, event.ancestors, link.skipped) { return false }

@@ -37,6 +37,8 @@ Conflict is Shown {
 // Groups events by request, in the order that each request first appears, and puts each event under
 // its nearest surviving ancestor.
 pub fn rebuild<T: Owned>(take events: List<Event<T>>) -> List<Trace<T>> fails Conflict {
+  claim if are_consistent(old events) { succeeds }
+
   // Each request has one trace, which is made of just its events.
   claim if succeeds { result.all_distinct(trace => trace.request.id) }
   claim if succeeds {
@@ -76,6 +78,7 @@ pub fn rebuild<T: Owned>(take events: List<Event<T>>) -> List<Trace<T>> fails Co
 fn trace_of<T: Owned>(take events: List<Event<T>>) -> Trace<T> fails ConflictReason {
   proved require every event in events { event.request.id == events[0].request.id }
 
+  claim if are_consistent(old events) { succeeds }
   claim if succeeds { is_trace_of(result, old events) }
 
   request = copy (events.first() else panic("a group begins with an event")).request
@@ -169,6 +172,7 @@ fn depth_first<T: Owned>(take events: List<Event<T>>, links: [Link]) -> List<Nod
 
   proved require every at, link in links { is_linked(events, events[at], link) }
 
+  claim if parents_list_fewer(old events, links) { succeeds }
   claim if succeeds { is_permutation(events_of(result), old events) }
   claim if succeeds {
     every at in 0..result.size { is_placed(old events, result, at) }
@@ -185,6 +189,13 @@ fn depth_first<T: Owned>(take events: List<Event<T>>, links: [Link]) -> List<Nod
     }
 
     invariant every visit in stack { is_due(given, links, [], visit) }
+    invariant every done in at..links.size {
+      if links[done].parent is some(parent) {
+        children[parent].has(done)
+      } else {
+        is_stacked(stack, done)
+      }
+    }
 
     if link.parent is some(parent) {
       children[parent].push(at)
@@ -217,10 +228,18 @@ fn depth_first<T: Owned>(take events: List<Event<T>>, links: [Link]) -> List<Nod
     invariant every node in nodes { given.count_of(node.event) > 0 }
     invariant every visit in stack { is_due(given, links, nodes, visit) }
     invariant every done in 0..nodes.size { is_placed(given, nodes, done) }
+    invariant every i, slot in waiting {
+      slot is none
+        or is_stacked(stack, i)
+        or (links[i].parent is some(above) and waiting[above] is not none)
+    }
 
     event = waiting[at].take() else panic("an event has one parent, so it's visited once")
     node = Node { event, parent, depth, skipped: links[at].skipped }
-    for child in children[at] {
+    spec others = stack
+    for pushed, child in children[at] {
+      invariant every visit in others { is_stacked(stack, visit.at) }
+      invariant every done in children[at][..pushed] { is_stacked(stack, done) }
       invariant every visit in stack { is_due(given, links, nodes + [node], visit) }
       invariant every visit in stack { visit.at < links.size and visit.depth <= nodes.size + 1 }
 
@@ -231,6 +250,14 @@ fn depth_first<T: Owned>(take events: List<Event<T>>, links: [Link]) -> List<Nod
   }
 
   // Only a cycle can keep an event from being reached from a root.
+  prove if parents_list_fewer(given, links) {
+    every at in 0..links.size { waiting[at] is none }
+  } by {
+    prove every at in 0..links.size { waiting[at] is none } by {
+      none_waits_forever(given, links, waiting, at)
+    }
+  }
+
   if nodes.size < links.size { fail :circular_ancestry }
   nodes
 }
