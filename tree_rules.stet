@@ -1,4 +1,4 @@
-// The terms that the claims in trees.stet use. None of this is built into a program.
+// The terms and lemmas that the claims in trees.stet use. None of this is built into a program.
 
 part of tracesample
 
@@ -156,9 +156,5 @@ proof fn counted_in_its_own_trace<T: Owned>(
   if traces.last() is some(last) {
     earlier = traces[..traces.size - 1]
     counted_in_its_own_trace(earlier, events, event)
-    prove identical(all_events(traces), all_events(earlier) + events_of(last.nodes))
-    permutation_count_of(events_of(last.nodes), in_request(events, last.request.id), event)
-    prove in_request(events, last.request.id).count_of(event)
-      == if last.request.id == event.request.id { events.count_of(event) } else { 0 }
   }
 }

@@ -84,7 +84,6 @@ fn trace_of<T: Owned>(take events: List<Event<T>>) -> Trace<T> fails ConflictRea
   request = copy (events.first() else panic("a group begins with an event")).request
   var positions = Map<EventId, Size>()
   for at, event in events {
-    invariant every done in 0..at { events[done].request.randomness == request.randomness }
     invariant every done in 0..at { positions.get(events[done].id) == done }
     invariant every id, done in positions { done < at and events[done].id == id }
 
@@ -215,6 +214,8 @@ fn depth_first<T: Owned>(take events: List<Event<T>>, links: [Link]) -> List<Nod
   while stack.pop() is some(Visit { at, parent, depth }) {
     decreases waiting.count(event => event is not none)
     invariant every visit in stack { visit.at < links.size and visit.depth <= nodes.size }
+
+    // Each event is either waiting or in a node, and never both.
     invariant waiting.size == given.size
     invariant every i, slot in waiting {
       if slot is some(event) { identical(event, given[i]) }
@@ -226,8 +227,12 @@ fn depth_first<T: Owned>(take events: List<Event<T>>, links: [Link]) -> List<Nod
     }
 
     invariant every node in nodes { given.count_of(node.event) > 0 }
+
+    // Every node is in its place, and so will the next ones be.
     invariant every visit in stack { is_due(given, links, nodes, visit) }
     invariant every done in 0..nodes.size { is_placed(given, nodes, done) }
+
+    // No event has been forgotten: if it isn't on the stack, its parent has yet to put it there.
     invariant every i, slot in waiting {
       slot is none
         or is_stacked(stack, i)
@@ -259,6 +264,12 @@ fn depth_first<T: Owned>(take events: List<Event<T>>, links: [Link]) -> List<Nod
   }
 
   if nodes.size < links.size { fail :circular_ancestry }
+
+  // Nothing is waiting, so the nodes have it all.
+  prove every one in given { waiting.count_of(some(one)) == 0 }
+
+  // And they have nothing else.
+  prove every one in events_of(nodes) { given.count_of(one) > 0 and given.has(one) }
   nodes
 }
 
