@@ -19,6 +19,23 @@ test "an event that couldn't have passed its own threshold is refused" {
   expect json.decode<Event<Text>>(forged) fails json.Error { .. }
 }
 
+// Whichever byte is damaged, it can't make an event that its own threshold would have dropped.
+test "the same goes for bytes" {
+  threshold = Threshold.one_in(4)
+  request = Request { id: "a", randomness: threshold.cutoff }
+  event = try Event.new(request, 1, "http", Text("GET /")).thinned(threshold)
+  whole = bytes.encode(event)
+  for at in 0..whole.size {
+    for byte in 0..256 {
+      var damaged = copy whole
+      damaged[at] = u8(byte)
+      if bytes.try_decode<Event<Text>>(damaged) is some(forged) {
+        expect forged.request.randomness >= forged.threshold.cutoff
+      }
+    }
+  }
+}
+
 test "an event with no threshold is refused, rather than given a weight of 1" {
   bare = sent.replace(`"threshold":{"cutoff":54043195528445952},`, "")
   expect json.decode<Event<Text>>(bare) fails json.Error { .. }
