@@ -1,7 +1,7 @@
 // SPEC.md's guarantees, stated as laws about the package's real functions. Users can't import this.
 
 import ./tracesample {
-  Event, Policy, Randomness, EventId, are_consistent, survivors, thin, thin_to_budget,
+  Event, Policy, Randomness, EventId, Request, are_consistent, survivors, thin, thin_to_budget,
   with_full_ancestry,
 }
 
@@ -94,8 +94,25 @@ pub proof fn filling_in_keeps_thresholds(events: List<Event<Int>>) {
   }
 }
 
-// `rebuild` accepts any consistent events. These laws show that real ones are: a request grows by
-// `child` from events that are consistent, and they stay so through any stage or budget.
+// `rebuild` accepts any consistent events. These four laws show that real ones are: adding a root
+// or a child with an unused id keeps them so, and so does any stage or budget.
+pub proof fn roots_are_consistent(
+  events: List<Event<Int>>,
+  request: Request,
+  id: EventId,
+  kind: Text,
+  payload: Int,
+  size: Size,
+) {
+  require are_consistent(events)
+  require every event in events {
+    event.request.id != request.id
+      or (event.request == request and event.id != id and not event.ancestors.has(id))
+  }
+
+  claim are_consistent(events + [Event.new(request, id, kind, payload, size)])
+}
+
 pub proof fn children_are_consistent(
   events: List<Event<Int>>,
   parent: Event<Int>,
