@@ -150,6 +150,14 @@ test "filling in ancestry keeps what an event already knew" {
     == [[1], [1, 2, 3], [], [1, 2]]
 }
 
+// The true chain is 1 to 5, and 2 never arrived. Only 5 names the root, and only 4 names 3.
+test "an ancestor that only the event lists still connects it once its ancestry is filled in" {
+  imported = [event_under([], 1), event_under([2], 3), event_under([3], 4), event_under([1, 4], 5)]
+  completed = with_full_ancestry(imported)
+  expect rebuild(completed.filter(event => event.id is 1 | 5)).map(outline) == ["1 -5???"]
+  expect rebuild(completed.filter(event => event.id != 4)).map(outline) == ["1 3? -5?"]
+}
+
 test "a thinned event keeps its weight and all else when its ancestry is filled in" {
   leaf = Event.new(request_of("a", 7), 3, "query", 42, size: 40, ancestors: [2])
   var expected = try leaf.thinned(from_eighth(6))
