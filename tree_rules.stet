@@ -12,6 +12,13 @@ pub spec fn without_ancestors<T: Owned>(events: [Event<T>]) -> [Event<T>] {
   events.map(event => event.without_ancestors())
 }
 
+// It's the same event, and still lists every ancestor that it was given.
+pub spec fn keeps_ancestors<T: Owned>(event: Event<T>, given: Event<T>) -> Bool {
+  event.request == given.request
+    and event.id == given.id
+    and every id in given.ancestors { event.ancestors.has(id) }
+}
+
 pub spec fn in_request<T: Owned>(events: [Event<T>], request_id: Str) -> [Event<T>] {
   events.filter(event => event.request.id == request_id)
 }

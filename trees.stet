@@ -281,6 +281,13 @@ pub fn with_full_ancestry<T: Owned>(take events: List<Event<T>>) -> List<Event<T
     is_permutation(without_ancestors(result), without_ancestors(old events))
   }
 
+  // No event loses an ancestor, so it's never cut off from one that survives.
+  claim if succeeds {
+    every given in old events {
+      any event in result { keeps_ancestors(event, given) }
+    }
+  }
+
   traces = rebuild(events)
   spec rebuilt = traces
   proof traces_hold_every_event(rebuilt, old events)

@@ -224,6 +224,33 @@ test "any tree's ancestry can be filled in from its parents" (plan: List<Planned
     == List.filled_by(plan.size, at => event_under(planned_ancestors(plan, at), u64(at)))
 }
 
+// Each event of a chain may be missing, and lists its parent and any of its other ancestors.
+data Patchy { is_missing: Bool, lists: [Bool; 6] }
+
+test "filling in patchy lists gives each event what it and its nearest ancestor list" (
+  chain: [Patchy; 7],
+) {
+  var imported = List<Event<Int>>()
+  for at, patchy in chain {
+    if patchy.is_missing { continue }
+    ancestors = List.filled_by(at, id => id).filter(id => id == at - 1 or patchy.lists[id])
+    imported.push(event_under(ancestors.map(id => u64(id)), u64(at)))
+  }
+
+  completed = with_full_ancestry(imported).sorted_by(event => event.id)
+  for at, given in imported {
+    var known = Set.of(given.ancestors)
+    if completed.last_where(above => given.ancestors.has(above.id)) is some(nearest) {
+      known.extend(nearest.ancestors)
+    }
+
+    expect completed[at].ancestors.sorted() == known.keys().sorted()
+    expect completed[at].ancestors.last() == given.ancestors.last()
+  }
+
+  expect rebuild(completed).map(outline) == rebuild(imported).map(outline)
+}
+
 // Three requests, which use the same event ids. The first two share a random integer.
 type Plans = [List<Planned>; 3]
 
