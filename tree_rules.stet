@@ -19,6 +19,10 @@ pub spec fn keeps_ancestors<T: Owned>(event: Event<T>, given: Event<T>) -> Bool 
     and every id in given.ancestors { event.ancestors.has(id) }
 }
 
+spec fn all_keep_ancestors<T: Owned>(events: [Event<T>], given: [Event<T>]) -> Bool {
+  events.size == given.size and every at, event in events { keeps_ancestors(event, given[at]) }
+}
+
 pub spec fn in_request<T: Owned>(events: [Event<T>], request_id: Str) -> [Event<T>] {
   events.filter(event => event.request.id == request_id)
 }

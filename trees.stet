@@ -273,8 +273,9 @@ fn depth_first<T: Owned>(take events: List<Event<T>>, links: [Link]) -> List<Nod
   nodes
 }
 
-// For events that name only their parents, as most tracers' do. Call it before thinning, and it
-// lists every ancestor that these events show. They come back in the order of `rebuild`.
+// For events that name only their parents, as most tracers' do. Call it before thinning. Each event
+// keeps the ancestors that it lists, and gains those of its nearest ancestor that's here. They come
+// back in the order of `rebuild`.
 pub fn with_full_ancestry<T: Owned>(take events: List<Event<T>>) -> List<Event<T>> fails Conflict {
   // Nothing changes but the ancestors, so each event keeps its weight.
   claim if succeeds {
@@ -299,6 +300,8 @@ pub fn with_full_ancestry<T: Owned>(take events: List<Event<T>>) -> List<Event<T
       without_ancestors(all_events(rebuilt[..number])),
     )
 
+    invariant all_keep_ancestors(completed, all_events(rebuilt[..number]))
+
     start = completed.size
     spec before = completed
     for done, node in take trace.nodes {
@@ -307,11 +310,18 @@ pub fn with_full_ancestry<T: Owned>(take events: List<Event<T>>) -> List<Event<T
         without_ancestors(before) + without_ancestors(events_of(rebuilt[number].nodes[..done])),
       )
 
+      invariant all_keep_ancestors(
+        completed,
+        all_events(rebuilt[..number]) + events_of(rebuilt[number].nodes[..done]),
+      )
+
       var event = take node.event
       if node.parent is some(at) {
         parent = completed.get(start + at) else panic("a parent comes before its children")
-        inherited = parent.ancestors + [parent.id] + event.ancestors.last_items(node.skipped)
-        if inherited.size > event.ancestors.size { event.ancestors = inherited }
+        from_parent = event.ancestors.last_items(node.skipped + 1)
+        above_parent = event.ancestors[..event.ancestors.size - from_parent.size]
+        prove every id in event.ancestors { above_parent.has(id) or from_parent.has(id) }
+        event.ancestors = merged(parent.ancestors, above_parent) + from_parent
       }
 
       completed.push(event)
@@ -320,4 +330,38 @@ pub fn with_full_ancestry<T: Owned>(take events: List<Event<T>>) -> List<Event<T
 
   proof permutation_map(all_events(rebuilt), old events, event => event.without_ancestors())
   completed
+}
+
+// Returns the ids of both lists. Those that only `listed` has go as far out as its order allows,
+// since `inherited` ends with a parent.
+fn merged(inherited: [EventId], listed: [EventId]) -> List<EventId> {
+  claim every id: EventId { result.has(id) == (inherited.has(id) or listed.has(id)) }
+
+  // This is the usual case, and needs no map.
+  if inherited.ends_with(listed) { return copy inherited }
+
+  var positions = Map<EventId, Size>()
+  for at, id in inherited {
+    invariant every known, position in positions { position < at and inherited[position] == known }
+
+    positions[id] = at
+  }
+
+  var ids = List<EventId>(), copied = 0
+  for done, id in listed {
+    invariant 0 <= copied <= inherited.size
+    invariant every one: EventId {
+      ids.has(one) == (inherited[..copied].has(one) or listed[..done].has(one))
+    }
+
+    if positions.get(id) is some(at) {
+      if at < copied { continue }
+      ids.extend(inherited[copied..at + 1])
+      copied = at + 1
+    } else {
+      ids.push(id)
+    }
+  }
+
+  ids + inherited[copied..]
 }

@@ -158,6 +158,21 @@ test "an ancestor that only the event lists still connects it once its ancestry 
   expect rebuild(completed.filter(event => event.id != 4)).map(outline) == ["1 3? -5?"]
 }
 
+test "an event's list and its parent's are merged in the order that they show" {
+  (parents, own, expected): (List<EventId>, List<EventId>, List<EventId>) = each(
+    ([1, 3], [1, 2, 9], [1, 2, 3, 9]),
+    ([1, 3], [1, 2, 3, 9], [1, 2, 3, 9]),
+    ([2, 4], [1, 2, 3, 9, 5], [1, 2, 3, 4, 9, 5]),
+    ([1, 2, 3], [1, 9], [1, 2, 3, 9]),
+
+    // Where they contradict each other, the parent's order stands.
+    ([1, 2], [2, 1, 9], [1, 2, 9]),
+  )
+
+  completed = with_full_ancestry([event_under(parents, 9), event_under(own, 10)])
+  expect completed[1].ancestors == expected
+}
+
 test "a thinned event keeps its weight and all else when its ancestry is filled in" {
   leaf = Event.new(request_of("a", 7), 3, "query", 42, size: 40, ancestors: [2])
   var expected = try leaf.thinned(from_eighth(6))
