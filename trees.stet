@@ -182,11 +182,11 @@ fn depth_first<T: Owned>(take events: List<Event<T>>, links: [Link]) -> List<Nod
   // Both are filled backward, so that the first to arrive is the first off the stack.
   var stack = List<Visit>(), children = List.filled(links.size, List<Size>())
   for at, link in reverse links {
-    invariant children.size == links.size
     invariant every parent, row in children {
       every child in row { child < links.size and links[child].parent == parent }
     }
 
+    // The stack starts with roots, and every event is either there or among its parent's children.
     invariant every visit in stack { is_due(given, links, [], visit) }
     invariant every done in at..links.size {
       if links[done].parent is some(parent) {
@@ -349,7 +349,6 @@ fn merged(inherited: [EventId], listed: [EventId]) -> List<EventId> {
 
   var ids = List<EventId>(), copied = 0
   for done, id in listed {
-    invariant 0 <= copied <= inherited.size
     invariant every one: EventId {
       ids.has(one) == (inherited[..copied].has(one) or listed[..done].has(one))
     }
