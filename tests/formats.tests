@@ -1,6 +1,7 @@
 // Passing events and policies between programs, as a user of the package would.
 
 import bytes
+import codec
 import json
 import tracesample { Event, Policy, Request, Threshold }
 
@@ -39,6 +40,34 @@ test "the same goes for bytes" {
 test "an event with no threshold is refused, rather than given a weight of 1" {
   bare = sent.replace(`"threshold":{"cutoff":54043195528445952},`, "")
   expect json.decode<Event<Text>>(bare) fails json.Error { .. }
+}
+
+// A round trip still passes if a field is renamed, but another stage may run an earlier version.
+test "an event that an earlier version wrote as bytes is read" {
+  stored = try codec.from_hex(
+    "871837503baa44d85d14a8c1bafcfa82d85d676141611effffffffffffff4571756572794673656c656374"
+      + "02410181429a1e000000000000c01828"
+  )
+
+  expect bytes.try_decode<Event<Text>>(stored) == json.decode<Event<Text>>(sent)
+}
+
+const policy_sent = `{"others":{"cutoff":54043195528445952},"kinds":{"error":{"cutoff":0}}}`
+
+test "a policy that an earlier version wrote is read" {
+  policy = Policy {
+    others: Threshold.one_in(4),
+    kinds: Map.of_pairs([("error", Threshold.keep_all())]),
+  }
+
+  stored = try codec.from_hex("8257eaddfb81429a1e000000000000c062456572726f7281429a00")
+  expect bytes.try_decode<Policy>(stored) == policy
+  expect json.decode_strict<Policy>(policy_sent) == policy
+  expect json.encode(policy) == policy_sent
+}
+
+test "a strict reading refuses a policy whose kinds are misspelled" {
+  expect json.decode_strict<Policy>(policy_sent.replace("kinds", "kind")) fails json.Error { .. }
 }
 
 test "any event reads back" (event: Event<Text>) {
