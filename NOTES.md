@@ -1,7 +1,7 @@
 # Notes
 ## Open questions
-- **How should a budget be met?** SPEC.md doesn't say. One threshold is applied to all kinds, so each request is kept as it is or dropped as a whole, and no kind is exempt. The other choice would be to lower every kind's rate in proportion, which keeps more requests but less of each.
-- **Is a slight bias after a budget acceptable?** A request with a higher integer has more stored events, so it pushes the budget's threshold up, and estimates then run high. In trials that was about a quarter of the standard error with some 55 requests kept (3% of the count), and a seventh with some 400 (1%). It reached 26% of the count when one request could take a third of the budget. Removing it would take a separate threshold for each request. Then a budget could split a request, and there would be no one threshold to apply to late events, so the bias stays.
+- **How should a budget be met?** SPEC.md doesn't say. One threshold is applied to all kinds, so each request is kept as it is or dropped as a whole, and no kind is exempt. The other choice would be to lower every kind's rate in proportion, which keeps more requests but less of each. That matters when a rare kind is large, because the requests that still have it have the highest integers, and fill the budget first. In a trial, 1,000 requests of size 1 each had a dump that was sampled at 1 in 100, and the budget was 1,500. With dumps of size 500, about 3 requests were kept. With dumps of size 2,000, none were, in all 3,000 runs, and the estimate was 0 ± 0.
+- **Is a bias after a budget acceptable?** A request with a higher integer has more stored events, so it pushes the budget's threshold up, and estimates then run high. In trials that was about a quarter of the standard error with some 55 requests kept (3% of the count), and a seventh with some 400 (1%). It reached 26% of the count when one request could take a third of the budget, and 39% when one could take half, though over 500 were kept on average. A request that's larger than the budget is never counted, which makes estimates run low instead. Removing the upward bias would take a separate threshold for each request. Then a budget could split a request, and there would be no one threshold to apply to late events, so the bias stays.
 - **How wide is the random integer?** SPEC.md doesn't say. It has 56 bits and passes a threshold if it's at least as large, as in OpenTelemetry, so that the two can sample the same requests.
 
 ## Rules that must always hold

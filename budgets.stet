@@ -3,7 +3,8 @@
 part of tracesample
 
 // What's left of a store, and the threshold that made it fit. Apply that threshold to the events
-// that arrive later, or a dropped request could come back as a fragment.
+// that arrive later, or a dropped request could come back as a fragment. It doesn't include the
+// thresholds of earlier budgets, so keep applying those too.
 pub data Fitted<T: Owned> { events: List<Event<T>>, threshold: Threshold }
 
 // Drops whole requests, lowest random integer first, until the events' sizes add up to no more than

@@ -20,6 +20,18 @@ test "a small request isn't kept in the room that a larger one left" {
   expect ids(thin_to_budget([sized(1, 7, 5), sized(2, 6, 50), sized(3, 5, 1)], 10).events) == [1]
 }
 
+// NOTES.md asks the owner about this. A rare kind survives only in the requests that come first.
+test "a rare event that's larger than the budget takes all the other requests with it" {
+  var events = List<Event<Int>>()
+  for draw in 0..8 {
+    root = sized(1, draw, 1)
+    events += [root, root.child(2, "query", 0, size: 101)]
+  }
+
+  expect thin_to_budget(thin(events, policy_of([0, 7, 0])), 100).events == []
+  expect thin_to_budget(thin(events, policy_of([0, 8, 0])), 100).events.size == 8
+}
+
 test "requests that share a random integer go together" {
   twin = Event.new(request_of("twin", 3), 2, "http", 0)
   expect thin_to_budget([sized(1, 3, 1), twin], 1).events == []
@@ -54,6 +66,12 @@ test "it keeps what dropping the lowest draws one at a time would" (
   fitted = thin_to_budget(drawn.map(((draw, size)) => sized(1, draw, size)), budget)
   expect fitted.events.map(event => (event.request.randomness / eighth, u8(event.size)))
     == expected.map(((draw, size)) => (Int(draw), size))
+}
+
+test "a second budget's threshold doesn't include the first's" {
+  first = thin_to_budget([sized(1, 2, 1), sized(2, 6, 1)], 1)
+  expect first.threshold.cutoff == 2 * eighth + 1
+  expect thin_to_budget(first.events, 1).threshold == Threshold.keep_all()
 }
 
 test "two budgets do what the smaller one does" (drawn: List<(Draw, u8)>, first: u8, second: u8) {
