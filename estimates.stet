@@ -6,7 +6,8 @@ part of tracesample
 // `variance` is itself estimated from the survivors, so it means little when there are few.
 pub data Estimate { value: F64 = 0.0, variance: F64 = 0.0 }
 
-// With many surviving requests, the truth is within two of these of `value` about 95% of the time.
+// The truth is within two of these of `value` about 95% of the time, if many requests survived with
+// the rarest kind that the estimate depends on. If none did, this can be 0 for a wrong estimate.
 pub fn Estimate.standard_error(self) -> F64 { @variance.sqrt() }
 
 // Estimates how many events matched.

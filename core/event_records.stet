@@ -50,7 +50,8 @@ pub fn Event.new(
 }
 
 // Makes an event directly below this one. It doesn't inherit this one's threshold, since it hasn't
-// been through any stage itself.
+// been through any stage itself. If it's only made because this one survived, thin it by this one's
+// threshold, or it won't stand for those that were never made.
 pub fn Event.child(
   self,
   id: EventId,
