@@ -1,23 +1,32 @@
 # Notes
 ## Open questions
-- **How should a budget be met?** SPEC.md doesn't say. One threshold is applied to all kinds, so each request is kept as it is or dropped as a whole, and no kind is exempt. The other choice would be to lower every kind's rate in proportion, which keeps more requests but less of each. That matters when a rare kind is large, because the requests that still have it have the highest integers, and fill the budget first. In a trial, 1,000 requests of size 1 each had a dump that was sampled at 1 in 100, and the budget was 1,500. With dumps of size 500, about 3 requests were kept. With dumps of size 2,000, none were, in all 3,000 runs, and the estimate was 0 ± 0.
-- **Is a bias after a budget acceptable?** A request with a higher integer has more stored events, so it pushes the budget's threshold up, and estimates then run high. In trials that was about a quarter of the standard error with some 55 requests kept (3% of the count), and a seventh with some 400 (1%). It reached 26% of the count when one request could take a third of the budget, and 39% when one could take half, though over 500 were kept on average. A request that's larger than the budget is never counted, which makes estimates run low instead. Removing the upward bias would take a separate threshold for each request. Then a budget could split a request, and there would be no one threshold to apply to late events, so the bias stays.
-- **Should a child inherit its parent's threshold?** SPEC.md doesn't say. It doesn't, since it has passed no stage itself. So a caller who makes children only for the roots that survive 1 in 8 gets an estimate of an eighth of them: 1,236 ± 0 for 10,000. Inheriting would mend that, but would overcount for a caller who goes on making children of the dropped roots too.
-- **Should one bad request fail a whole `rebuild`?** SPEC.md doesn't say. It does, even for an event that was just delivered twice, and it names only the first such request. The other choice would be to return the good traces beside the conflicts, but estimates would then leave those requests out.
-- **How wide is the random integer?** SPEC.md doesn't say. It has 56 bits and passes a threshold if it's at least as large, as in OpenTelemetry, so that the two can sample the same requests.
+None.
 
 ## Rules that must always hold
 1. An event is kept exactly when its request's random integer passes the threshold for its kind. So within a request, keeping an event at a low rate means keeping all those at higher rates.
 2. Thinning twice equals thinning once at the stricter threshold.
 3. An event's weight always reflects the strictest threshold that it passed.
-4. What's kept for a budget fits that budget, no request is split by it, and no looser threshold would have fitted.
+4. What `thin_to_budget` keeps fits its budget, no request is split by it, and no looser threshold would have fitted.
 5. Every surviving event is in its request's tree once, under its nearest surviving ancestor.
-6. Averaged over the random integers, an estimate is the true count, apart from that bias, and from kinds whose rate is 0.
+6. Averaged over the random integers, an estimate is the true count, apart from the bias after a budget, kinds whose rate is 0, and requests that were set aside.
+7. What `thin_in_proportion` keeps fits its budget, no larger share would have fitted, and no kind's rate goes up.
+8. `screen` accounts for each event once: as good, as a repeat, or set aside. The good events always rebuild, and a batch that already rebuilds comes back unchanged.
 
 ## Other rules
-- Different requests that share a random integer are kept or dropped together by a budget.
-- Once a request doesn't fit a budget, all those with lower integers go too, even small ones that would have fitted. So one very large request can leave much of the budget unused.
-- A rate above 0 and below 1 in 2^56 is refused, rather than rounded.
+- The random integer has 56 bits, and passes a threshold if it's at least as large, so that OpenTelemetry can sample the same requests.
+- A child doesn't inherit its parent's threshold, since it has passed no stage itself.
+- The caller chooses how a budget is met. `thin_to_budget` applies one threshold to all kinds, and `thin_in_proportion` lowers every kind's rate by one share. No kind is exempt from either.
+- The bias after a budget is accepted for as long as README.md states it. Removing it would take a separate threshold for each request, and there would then be none to apply to late events.
+- The share m is a whole number from 0 to 2^56. Each threshold that passes k integers, the one for other kinds included, becomes one that passes k × m / 2^56, rounded down, even to 0. The same kinds stay listed.
+- The survivors of `thin_in_proportion` are those of a stage with the lowered policy, whether or not the events have been through the given one. It never fails, and may drop part of a request.
+- Different requests that share a random integer are kept or dropped together by `thin_to_budget`.
+- Once a request doesn't fit in `thin_to_budget`, all those with lower integers go too, even small ones that would have fitted. So one very large request can leave much of the budget unused.
+- `one_in` and `from_rate` refuse a rate above 0 and below 1 in 2^56, rather than round it.
+- One bad request or resent event fails a whole `rebuild` or `with_full_ancestry`. A caller who wants to carry on calls `screen` first, which never fails.
+- A repeat equals an earlier event of the batch in all but its payload, and the first copy stays. So a copy with another threshold isn't a repeat, but a conflict.
+- A request that `rebuild` would refuse even without its repeats is set aside, with the `Conflict` that it alone would then give, and all its events as they came. Its repeats aren't in the count.
+- Good events are unchanged and keep their order, and requests set aside are in order of first appearance.
+- The time of `screen` grows with the batch as that of `rebuild` does, however many requests are bad.
 - A request with no events is in no count of requests.
 - Only the events that are there can form a cycle. Lists of ancestors that disagree in another way, such as on the order of missing events, are accepted, and each event is placed by its own list.
 - `with_full_ancestry` learns only from an event's nearest ancestor that's there, and not from its siblings, its descendants or other ancestors that it lists. Where the two lists disagree on an order, the ancestor's stands. Ids that only the event lists go as far out as its own order allows.
