@@ -14,16 +14,16 @@ pub fn thin_to_budget<T: Owned>(take events: List<Event<T>>, budget: Size) -> Fi
   claim is_loosest_fit(old events, budget, result.threshold)
   claim identical(result.events, survivors(old events, Policy { others: result.threshold }))
 
-  threshold = budget_threshold(events, budget)
+  loads = events.map(event => Load { randomness: event.request.randomness, size: event.size })
+  threshold = budget_threshold(loads, budget)
   Fitted { events: thin(events, Policy { others: threshold }), threshold }
 }
 
-// Returns the loosest threshold at which the events fit the budget.
-fn budget_threshold<T: Owned>(events: [Event<T>], budget: Size) -> Threshold {
-  claim is_loosest_fit(events, budget, result)
+// Returns the loosest threshold at which the loads fit the budget.
+fn budget_threshold(take loads: List<Load>, budget: Size) -> Threshold {
+  claim load_from(old loads, result.cutoff) <= budget
+  claim result.cutoff == 0 or load_from(old loads, result.cutoff - 1) > budget
 
-  var loads = events.map(event => Load { randomness: event.request.randomness, size: event.size })
-  spec unsorted = loads
   loads.sort_by_int(load => -load.randomness)
 
   var room = budget
@@ -34,11 +34,11 @@ fn budget_threshold<T: Owned>(events: [Event<T>], budget: Size) -> Threshold {
     // Smaller requests further on might still fit, but picking them by size would skew the
     // estimates. For the same reason, the cutoff comes from the first to go, not the last to stay.
     if load.size > room {
-      // The events are too large at this integer.
-      proof same_size_from(events, unsorted, loads, load.randomness)
+      // The loads are too large at this integer.
+      proof same_load_from(old loads, loads, load.randomness)
 
       // They fit just above it.
-      proof same_size_from(events, unsorted, loads, load.randomness + 1)
+      proof same_load_from(old loads, loads, load.randomness + 1)
       proof cut_sorted_loads(loads, at)
       return Threshold { cutoff: load.randomness + 1 }
     }
@@ -71,17 +71,10 @@ spec fn load_from(loads: [Load], cutoff: Int) -> Int {
   loads.sum(load => if load.randomness >= cutoff { load.size } else { 0 })
 }
 
-proof fn same_size_from<T: Owned>(
-  events: [Event<T>],
-  unsorted: [Load],
-  loads: [Load],
-  cutoff: Int,
-) {
-  require unsorted
-    == events.map(event => Load { randomness: event.request.randomness, size: event.size })
+proof fn same_load_from(unsorted: [Load], loads: [Load], cutoff: Int) {
   require is_permutation(loads, unsorted)
 
-  claim load_from(loads, cutoff) == size_from(events, cutoff)
+  claim load_from(loads, cutoff) == load_from(unsorted, cutoff)
 }
 
 // In falling order, only earlier loads are above a given one, and none of those is below it.
