@@ -1,0 +1,146 @@
+import ./samples { Kind }
+
+const all = 1 << 56
+
+fn passing(count: Int) -> Threshold { Threshold { cutoff: all - count } }
+
+// Passes this many integers for other kinds, and for dumps.
+fn dump_policy(others: Int, dumps: Int) -> Policy {
+  Policy { others: passing(others), kinds: Map.of_pairs([("dump", passing(dumps))]) }
+}
+
+fn first_policy() -> Policy { dump_policy(all, all / 128) }
+
+// Each request has a small root and a large dump. Their integers are evenly spaced, highest first.
+fn originals() -> List<Event<Int>> {
+  var events = List<Event<Int>>()
+  for number in 1..=1024 {
+    request = Request { id: "{number}", randomness: all - number * (1 << 46) }
+    root = Event.new(request, 1, "http", number)
+    events += [root, root.child(2, "dump", number, size: 2000)]
+  }
+
+  events
+}
+
+fn store() -> List<Event<Int>> { thin(originals(), first_policy()) }
+
+// The events are the roots of this many of the first requests, and the dumps of this many.
+fn are_first(events: [Event<Int>], roots: Int, dumps: Int) -> Bool {
+  events.map(event => (event.payload, event.id))
+    == originals()
+      .filter(event => event.payload <= if event.kind == "dump" { dumps } else { roots })
+      .map(event => (event.payload, event.id))
+}
+
+test "a rare kind that's larger than the budget doesn't empty the store" {
+  emptied = thin_to_budget(store(), 1500).events
+  expect emptied == []
+  expect estimate_requests_with(rebuild(emptied), ["http"]) == Estimate {}
+
+  lowered = thin_in_proportion(store(), first_policy(), 1500)
+  expect are_first(lowered.events, roots: 127, dumps: 0)
+  expect lowered.policy == dump_policy((1 << 53) - 1, (1 << 46) - 1)
+
+  traces = rebuild(lowered.events)
+  expect estimate_requests_with(traces, ["http"]).value.round() == 1016.0
+  expect estimate_requests_with(traces, ["dump"]) == Estimate {}
+}
+
+test "the lowered policy does for the original events, and for the next budget" {
+  lowered = thin_in_proportion(store(), first_policy(), 5000)
+  expect are_first(lowered.events, roots: 383, dumps: 2)
+  expect lowered.events.sum(event => event.size) == 4383
+  expect lowered.policy == dump_policy(3 * (1 << 53) - 1, 3 * (1 << 46) - 1)
+
+  expect thin(originals(), lowered.policy) == lowered.events
+  expect thin_in_proportion(originals(), first_policy(), 5000) == lowered
+  expect thin_in_proportion(lowered.events, lowered.policy, 5000) == lowered
+}
+
+test "a store that fits exactly is left as it is, and one that's just over loses the least" {
+  expect are_first(store(), roots: 1024, dumps: 8)
+  expect thin_in_proportion(store(), first_policy(), 17_024)
+    == Lowered { events: store(), policy: first_policy() }
+
+  lowered = thin_in_proportion(store(), first_policy(), 17_023)
+  expect are_first(lowered.events, roots: 1023, dumps: 7)
+  expect lowered.policy == dump_policy(all - 1, (1 << 49) - 1)
+}
+
+test "events that had passed a stricter stage keep their weights" {
+  quarter = thin(store(), Policy { others: Threshold.one_in(4) })
+  lowered = thin_in_proportion(quarter, first_policy(), 5000)
+  expect are_first(lowered.events, roots: 256, dumps: 2)
+  expect lowered.events.all(event => event.kind == "dump" or event.weight() == 4.0)
+  expect lowered.policy == dump_policy(3 * (1 << 53) - 1, 3 * (1 << 46) - 1)
+}
+
+test "a budget of 0 lowers the rates only until nothing is left" {
+  expect thin_in_proportion(store(), first_policy(), 0)
+    == Lowered { events: [], policy: dump_policy((1 << 46) - 1, (1 << 39) - 1) }
+  expect thin_in_proportion(List<Event<Int>>(), first_policy(), 0).policy == first_policy()
+}
+
+test "the share is 0 if even the highest integer doesn't fit" {
+  luckiest = Event.new(Request { id: "a", randomness: all - 1 }, 1, "http", 0)
+  expect thin_in_proportion([luckiest], first_policy(), 0)
+    == Lowered { events: [], policy: dump_policy(0, 0) }
+}
+
+test "a kind whose rate is 0 takes no room, and stays listed" {
+  policy = dump_policy(all, 0)
+  lowered = thin_in_proportion(originals(), policy, 1024)
+  expect are_first(lowered.events, roots: 1024, dumps: 0) and lowered.policy == policy
+}
+
+test "a share is found for sizes whose total wouldn't fit in an Int" {
+  var events = originals()
+  for edit event in events { event.size = 1 << 56 }
+  expect are_first(thin_in_proportion(events, first_policy(), 1 << 56).events, roots: 1, dumps: 0)
+}
+
+fn model_threshold(threshold: Threshold, share: Int) -> Threshold {
+  passing(Int(i128(all - threshold.cutoff) * i128(share) / i128(all)))
+}
+
+fn model_policy(policy: Policy, share: Int) -> Policy {
+  Policy {
+    others: model_threshold(policy.others, share),
+    kinds: Map.of_pairs(policy.kinds.map((kind, given) => (kind, model_threshold(given, share)))),
+  }
+}
+
+// Tries whole stages, to settle each bit of the share in turn.
+fn model(events: List<Event<Int>>, policy: Policy, budget: Size) -> Lowered<Int> {
+  var share = 0
+  for bit in reverse 0..=56 {
+    larger = share + (1 << bit)
+    if larger > all { continue }
+    if thin(events, model_policy(policy, larger)).sum(event => event.size) <= budget {
+      share = larger
+    }
+  }
+
+  Lowered { events: thin(events, model_policy(policy, share)), policy: model_policy(policy, share) }
+}
+
+test "it keeps what a search by whole stages would, at any rates" (
+  drawn: List<(Randomness, Kind, u8)>,
+  rates: [Threshold; 3],
+  budget: u8,
+) {
+  policy = Policy {
+    others: rates[0],
+    kinds: Map.of_pairs([("query", rates[1]), ("error", rates[2])]),
+  }
+
+  // Generated integers tend to be small, and few of those would pass.
+  events = drawn.map(((from_top, kind, size)) => {
+    Event.new(Request { id: "a", randomness: all - 1 - from_top }, 1, kind.name, 0, size / 4)
+  })
+
+  lowered = thin_in_proportion(events, policy, budget)
+  expect lowered == model(events, policy, budget)
+  expect thin_in_proportion(lowered.events, lowered.policy, budget) == lowered
+}
