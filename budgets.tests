@@ -20,7 +20,7 @@ test "a small request isn't kept in the room that a larger one left" {
   expect ids(thin_to_budget([sized(1, 7, 5), sized(2, 6, 50), sized(3, 5, 1)], 10).events) == [1]
 }
 
-// NOTES.md asks the owner about this. A rare kind survives only in the requests that come first.
+// A rare kind survives only in the requests that come first. `thin_in_proportion` is for this case.
 test "a rare event that's larger than the budget takes all the other requests with it" {
   var events = List<Event<Int>>()
   for draw in 0..8 {

@@ -7,14 +7,18 @@ import tracesample { Estimate, Event, Policy, Request, Threshold }
 const requests = 100
 
 // Each request has an http event, and a query that's three times as large.
-fn estimate_after(policy: Policy, budget: Size, edit rng: random.Rng) -> Estimate {
+fn drawn_events(edit rng: random.Rng) -> List<Event<Int>> {
   var events = List<Event<Int>>()
   for number in 0..requests {
     root = Event.new(Request { id: "{number}", randomness: rng.below(1 << 56) }, 1, "http", 0)
     events += [root, root.child(2, "query", 0, size: 3)]
   }
 
-  fitted = tracesample.thin_to_budget(tracesample.thin(events, policy), budget)
+  events
+}
+
+fn estimate_after(policy: Policy, budget: Size, edit rng: random.Rng) -> Estimate {
+  fitted = tracesample.thin_to_budget(tracesample.thin(drawn_events(edit rng), policy), budget)
   tracesample.estimate_requests_with(tracesample.rebuild(fitted.events), ["http"])
 }
 
@@ -46,4 +50,26 @@ test "after a stage and a budget, the truth is usually within two standard error
   // with about 55 requests kept. NOTES.md says why that's accepted.
   typical_error = (estimates.sum(one => one.variance) / F64(estimates.size)).sqrt()
   expect (mean(estimates) - 100.0).abs() < typical_error / 3.0
+}
+
+test "after a budget in proportion, common kinds run a little high, and the rarest doesn't" {
+  policy = Policy {
+    others: Threshold.keep_all(),
+    kinds: Map.of_pairs([("query", Threshold.one_in(4))]),
+  }
+
+  var rng = random.new(1), roots = List<Estimate>(), queries = List<Estimate>()
+  for _ in 0..2000 {
+    lowered = tracesample.thin_in_proportion(drawn_events(edit rng), policy, 130)
+    traces = tracesample.rebuild(lowered.events)
+    roots.push(tracesample.estimate_requests_with(traces, ["http"]))
+    queries.push(tracesample.estimate_requests_with(traces, ["query"]))
+  }
+
+  covered = roots.count(one => (one.value - 100.0).abs() <= 2.0 * one.standard_error())
+  expect 1850 <= covered <= 1950
+
+  // README.md gives this bias as 0.6%. The two means have standard errors of 0.15 and 0.5.
+  expect (mean(roots) - 100.6).abs() < 0.45
+  expect (mean(queries) - 100.0).abs() < 1.5
 }
