@@ -86,27 +86,41 @@ spec fn parents_list_fewer<T: Owned>(events: [Event<T>], links: [Link]) -> Bool 
   }
 }
 
-spec fn is_stacked(stack: [Visit], at: Int) -> Bool {
-  any visit in stack { visit.at == at }
+spec fn has_place(places: [Place], at: Int) -> Bool {
+  any place in places { place.at == at }
+}
+
+// Each event has a place, unless its parent has none.
+spec fn waits_only_on_parents(links: [Link], places: [Place]) -> Bool {
+  every at, link in links {
+    has_place(places, at) or (link.parent is some(parent) and not has_place(places, parent))
+  }
+}
+
+proof fn all_are_placed<T: Owned>(events: [Event<T>], links: [Link], places: [Place]) {
+  require waits_only_on_parents(links, places)
+
+  claim if parents_list_fewer(events, links) { places.size >= links.size }
+
+  if parents_list_fewer(events, links) {
+    prove every at in 0..links.size { has_place(places, at) } by {
+      none_waits_forever(events, links, places, at)
+    }
+
+    pigeonhole(range_list(0, links.size), at => at, places.map(place => Int(place.at)))
+  }
 }
 
 // An event can't be waiting on a parent that's waiting on a parent, and so on without end.
-proof fn none_waits_forever<T: Owned>(
-  events: [Event<T>],
-  links: [Link],
-  waiting: [Event<T>?],
-  at: Int,
-) {
-  require parents_list_fewer(events, links), waiting.size == links.size, 0 <= at < links.size
-  require every i, slot in waiting {
-    slot is none or (links[i].parent is some(parent) and waiting[parent] is not none)
-  }
+proof fn none_waits_forever<T: Owned>(events: [Event<T>], links: [Link], places: [Place], at: Int) {
+  require parents_list_fewer(events, links), 0 <= at < links.size
+  require waits_only_on_parents(links, places)
 
   decreases events[at].ancestors.size
 
-  claim waiting[at] is none
+  claim has_place(places, at)
 
-  if links[at].parent is some(parent) { none_waits_forever(events, links, waiting, parent) }
+  if links[at].parent is some(parent) { none_waits_forever(events, links, places, parent) }
 }
 
 // The link leads to the event's nearest ancestor among these, if it has one.
@@ -117,20 +131,20 @@ spec fn is_linked<T: Owned>(events: [Event<T>], event: Event<T>, link: Link) -> 
   parent < events.size and above > 0 and events[parent].id == event.ancestors[above - 1]
 }
 
-// The visit will put its event below the node that was made for its parent.
-spec fn is_due<T: Owned>(
-  events: [Event<T>],
-  links: [Link],
-  nodes: [Node<T>],
-  visit: Visit,
-) -> Bool {
-  link = links.get(visit.at) else return false
-  placed = visit.parent else return link.parent is none and visit.depth == 0
-  link.parent is some(parent)
-    and parent < events.size
-    and placed < nodes.size
-    and nodes[placed].event.id == events[parent].id
-    and visit.depth == nodes[placed].depth + 1
+// The place is just below an earlier one, which is that of its event's nearest ancestor. If there's
+// no such ancestor, it's a root's.
+spec fn is_due<T: Owned>(events: [Event<T>], earlier: [Place], place: Place) -> Bool {
+  event = events.get(place.at) else return false
+  root = Link { parent: none, skipped: place.skipped }
+  above = place.parent else return place.depth == 0 and is_linked(events, event, root)
+  above < earlier.size
+    and place.depth == earlier[above].depth + 1
+    and is_linked(events, event, Link { parent: earlier[above].at, skipped: place.skipped })
+}
+
+spec fn is_layout_of<T: Owned>(places: [Place], events: [Event<T>]) -> Bool {
+  places.size == events.size
+    and every done, place in places { is_due(events, places[..done], place) }
 }
 
 proof fn traces_hold_every_event<T: Owned>(traces: [Trace<T>], events: [Event<T>]) {

@@ -81,13 +81,30 @@ fn trace_of<T: Owned>(take events: List<Event<T>>) -> Trace<T> fails ConflictRea
   claim if are_consistent(old events) { succeeds }
   claim if succeeds { is_trace_of(result, old events) }
 
+  places = layout_of<T>(events.map(event => event))
   request = copy (events.first() else panic("a group begins with an event")).request
+  Trace { request, nodes: nodes_at(places, events) }
+}
+
+// Where one request's events go in its trace. This makes all the checks, and only borrows the
+// events, so a caller still has them after a refusal.
+fn layout_of<T: Owned>(events: [read Event<T>]) -> List<Place> fails ConflictReason {
+  proved require every event in events { event.request.id == events[0].request.id }
+
+  claim if are_consistent(events) { succeeds }
+  claim if succeeds { is_layout_of(result, events) }
+  claim if succeeds { events.all_distinct(event => event.id) }
+  claim if succeeds {
+    every event in events { event.request == events[0].request }
+  }
+
   var positions = Map<EventId, Size>()
   for at, event in events {
+    invariant every done in 0..at { events[done].request == events[0].request }
     invariant every done in 0..at { positions.get(events[done].id) == done }
     invariant every id, done in positions { done < at and events[done].id == id }
 
-    if event.request.randomness != request.randomness { fail :mixed_randomness }
+    if event.request.randomness != events[0].request.randomness { fail :mixed_randomness }
     if positions.put(event.id, at) is not none { fail :duplicate_event(event.id) }
   }
 
@@ -99,12 +116,12 @@ fn trace_of<T: Owned>(take events: List<Event<T>>) -> Trace<T> fails ConflictRea
     fail :circular_ancestry
   }
 
-  Trace { request, nodes: depth_first(events, links) }
+  depth_first(events, links)
 }
 
 // Whether all that each event lists above its parent is listed by that parent too. That's so if the
 // events were made by `child`, or name only their parents.
-fn agree_with_parents<T: Owned>(events: [Event<T>], links: [Link]) -> Bool {
+fn agree_with_parents<T: Owned>(events: [read Event<T>], links: [Link]) -> Bool {
   proved require events.size == links.size
   proved require every at, link in links {
     if link.parent is some(parent) {
@@ -124,7 +141,7 @@ fn agree_with_parents<T: Owned>(events: [Event<T>], links: [Link]) -> Bool {
 }
 
 // Whether an event lists itself as an ancestor, directly or through others that are here.
-fn has_cycle<T: Owned>(events: [Event<T>], positions: Map<EventId, Size>) -> Bool {
+fn has_cycle<T: Owned>(events: [read Event<T>], positions: Map<EventId, Size>) -> Bool {
   listed = Graph.of(events, (edit edges, event) => {
     for id in event.ancestors {
       if positions.get(id) is some(above) { edges.add(above) }
@@ -158,11 +175,11 @@ fn link_of(ancestors: [EventId], positions: Map<EventId, Size>) -> Link {
   Link { parent: none, skipped: ancestors.size }
 }
 
-// An event that's waiting for its turn to become a node.
-data Visit { at: Size, parent: Size?, depth: Size }
+// A node without its event, which is at position `at` in the order of arrival.
+data Place { at: Size, parent: Size?, depth: Size, skipped: Size }
 
 // This keeps its own stack, since the events decide how deep a tree is.
-fn depth_first<T: Owned>(take events: List<Event<T>>, links: [Link]) -> List<Node<T>>
+fn depth_first<T: Owned>(events: [read Event<T>], links: [Link]) -> List<Place>
     fails ConflictReason {
   proved require events.size == links.size
   proved require every link in links {
@@ -171,38 +188,79 @@ fn depth_first<T: Owned>(take events: List<Event<T>>, links: [Link]) -> List<Nod
 
   proved require every at, link in links { is_linked(events, events[at], link) }
 
-  claim if parents_list_fewer(old events, links) { succeeds }
-  claim if succeeds { is_permutation(events_of(result), old events) }
-  claim if succeeds {
-    every at in 0..result.size { is_placed(old events, result, at) }
-  }
-
-  spec given = events
+  claim if parents_list_fewer(events, links) { succeeds }
+  claim if succeeds { is_layout_of(result, events) }
 
   // Both are filled backward, so that the first to arrive is the first off the stack.
-  var stack = List<Visit>(), children = List.filled(links.size, List<Size>())
+  var stack = List<Place>(), children = List.filled(links.size, List<Size>())
   for at, link in reverse links {
     invariant every parent, row in children {
       every child in row { child < links.size and links[child].parent == parent }
     }
 
     // The stack starts with roots, and every event is either there or among its parent's children.
-    invariant every visit in stack { is_due(given, links, [], visit) }
+    invariant every place in stack { is_due(events, [], place) }
     invariant every done in at..links.size {
       if links[done].parent is some(parent) {
         children[parent].has(done)
       } else {
-        is_stacked(stack, done)
+        has_place(stack, done)
       }
     }
 
     if link.parent is some(parent) {
       children[parent].push(at)
     } else {
-      stack.push(Visit { at, parent: none, depth: 0 })
+      stack.push(Place { at, parent: none, depth: 0, skipped: link.skipped })
     }
   }
 
+  var places = List<Place>()
+  for count in 0..events.size {
+    invariant places.size == count
+    invariant every place in stack { place.at < links.size and place.depth <= places.size }
+
+    // Every place is right, and so will the next ones be.
+    invariant every place in stack { is_due(events, places, place) }
+    invariant every done, place in places { is_due(events, places[..done], place) }
+
+    // No event has been forgotten: if it isn't on the stack, its parent has yet to put it there.
+    invariant every at, link in links {
+      has_place(places, at)
+        or has_place(stack, at)
+        or (link.parent is some(above) and not has_place(places, above))
+    }
+
+    // Only a cycle can keep an event from being reached from a root.
+    next = stack.pop() else {
+      proof all_are_placed(events, links, places)
+      fail :circular_ancestry
+    }
+
+    spec others = stack
+    for pushed, child in children[next.at] {
+      invariant every place in others { has_place(stack, place.at) }
+      invariant every done in children[next.at][..pushed] { has_place(stack, done) }
+      invariant every place in stack { is_due(events, places + [next], place) }
+      invariant every place in stack { place.at < links.size and place.depth <= places.size + 1 }
+
+      skipped = links[child].skipped
+      stack.push(Place { at: child, parent: places.size, depth: next.depth + 1, skipped })
+    }
+
+    places.push(next)
+  }
+
+  places
+}
+
+fn nodes_at<T: Owned>(places: [Place], take events: List<Event<T>>) -> List<Node<T>> {
+  proved require is_layout_of(places, events)
+
+  claim is_permutation(events_of(result), old events)
+  claim every at in 0..result.size { is_placed(old events, result, at) }
+
+  spec given = events
   var waiting = List<Event<T>?>(), nodes = List<Node<T>>()
   for at, event in take events {
     invariant waiting.size == at
@@ -211,12 +269,9 @@ fn depth_first<T: Owned>(take events: List<Event<T>>, links: [Link]) -> List<Nod
     waiting.push(event)
   }
 
-  while stack.pop() is some(Visit { at, parent, depth }) {
-    decreases waiting.count(event => event is not none)
-    invariant every visit in stack { visit.at < links.size and visit.depth <= nodes.size }
-
+  for filled, Place { at, parent, depth, skipped } in places {
     // Each event is either waiting or in a node, and never both.
-    invariant waiting.size == given.size
+    invariant waiting.size == given.size and nodes.size == filled
     invariant every i, slot in waiting {
       if slot is some(event) { identical(event, given[i]) }
     }
@@ -227,43 +282,15 @@ fn depth_first<T: Owned>(take events: List<Event<T>>, links: [Link]) -> List<Nod
     }
 
     invariant every node in nodes { given.count_of(node.event) > 0 }
+    invariant every done, node in nodes {
+      node.event.id == given[places[done].at].id and node.depth == places[done].depth
+    }
 
-    // Every node is in its place, and so will the next ones be.
-    invariant every visit in stack { is_due(given, links, nodes, visit) }
     invariant every done in 0..nodes.size { is_placed(given, nodes, done) }
 
-    // No event has been forgotten: if it isn't on the stack, its parent has yet to put it there.
-    invariant every i, slot in waiting {
-      slot is none
-        or is_stacked(stack, i)
-        or (links[i].parent is some(above) and waiting[above] is not none)
-    }
-
     event = waiting[at].take() else panic("an event has one parent, so it's visited once")
-    node = Node { event, parent, depth, skipped: links[at].skipped }
-    spec others = stack
-    for pushed, child in children[at] {
-      invariant every visit in others { is_stacked(stack, visit.at) }
-      invariant every done in children[at][..pushed] { is_stacked(stack, done) }
-      invariant every visit in stack { is_due(given, links, nodes + [node], visit) }
-      invariant every visit in stack { visit.at < links.size and visit.depth <= nodes.size + 1 }
-
-      stack.push(Visit { at: child, parent: nodes.size, depth: depth + 1 })
-    }
-
-    nodes.push(node)
+    nodes.push(Node { event, parent, depth, skipped })
   }
-
-  // Only a cycle can keep an event from being reached from a root.
-  prove if parents_list_fewer(given, links) {
-    every at in 0..links.size { waiting[at] is none }
-  } by {
-    prove every at in 0..links.size { waiting[at] is none } by {
-      none_waits_forever(given, links, waiting, at)
-    }
-  }
-
-  if nodes.size < links.size { fail :circular_ancestry }
 
   // Nothing is waiting, so the nodes have it all.
   prove every one in given { waiting.count_of(some(one)) == 0 }
