@@ -3,7 +3,7 @@
 
 pub module
 
-part thinning, budgets, shares, trees, tree_rules, estimates
+part thinning, budgets, shares, trees, tree_rules, screening, estimates
 
 must only panic explicitly
 

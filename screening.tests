@@ -1,0 +1,137 @@
+import ./samples { from_eighth, request_of }
+
+fn root_of(request_id: Str, kind: Str = "http") -> Event<Text> {
+  Event.new(request_of(request_id, 7), 1, kind, "")
+}
+
+fn aside(reason: ConflictReason, events: List<Event<Text>>) -> SetAside<Text> {
+  SetAside { conflict: Conflict { request_id: events[0].request.id, reason }, events }
+}
+
+test "resent events are dropped, and the first copy's payload stays" {
+  (a, b) = (root_of("A"), root_of("B"))
+  (first, second) = (a.child(2, "query", "first"), a.child(2, "query", "second"))
+  screened = screen([a, first, b, second, a])
+  expect screened == Screened { events: [a, first, b], repeats: 2, set_aside: [] }
+
+  traces = rebuild(screened.events)
+  expect traces.size == 2 and traces[0].nodes[1].event.payload == "first"
+}
+
+test "each bad request is set aside with its own conflict, in order of first appearance" {
+  (c, other_c, d, f) = (root_of("C"), root_of("C", "query"), root_of("D"), root_of("F"))
+  other_d = Event.new(request_of("D", 6), 2, "http", "")
+  e = Event.new(request_of("E", 7), 1, "http", "", ancestors: [1])
+  expect screen([c, f, d, other_c, other_d, e, f]) == Screened {
+    events: [f],
+    repeats: 1,
+    set_aside: [
+      aside(:duplicate_event(1), [c, other_c]),
+      aside(:mixed_randomness, [d, other_d]),
+      aside(:circular_ancestry, [e]),
+    ],
+  }
+}
+
+test "a request that's set aside keeps its repeats, and they aren't counted" {
+  g = root_of("G")
+  batch: List<Event<Text>> = [g, g, try g.thinned(Threshold.one_in(2))]
+  expect screen(batch)
+    == Screened { events: [], repeats: 0, set_aside: [aside(:duplicate_event(1), batch)] }
+}
+
+test "a repeat isn't given as the conflict of a request that has another" {
+  looped = Event.new(request_of("a", 7), 1, "http", "", ancestors: [1])
+  expect screen([looped, looped]).set_aside == [aside(:circular_ancestry, [looped, looped])]
+}
+
+test "an event that differs in more than its payload isn't a repeat" {
+  request = request_of("a", 7)
+  first = Event.new(request, 1, "http", "", ancestors: [8, 9])
+  (second, reason): (Event<Text>, ConflictReason?) = each(
+    (Event.new(request_of("b", 7), 1, "http", "", ancestors: [8, 9]), none),
+    (Event.new(request, 2, "http", "", ancestors: [8, 9]), none),
+    (Event.new(request_of("a", 6), 1, "http", "", ancestors: [8, 9]), :mixed_randomness),
+    (Event.new(request, 1, "http", "", ancestors: [7, 9]), :duplicate_event(1)),
+    (Event.new(request, 1, "query", "", ancestors: [8, 9]), :duplicate_event(1)),
+    (Event.new(request, 1, "http", "", size: 2, ancestors: [8, 9]), :duplicate_event(1)),
+    (try first.thinned(from_eighth(1)), :duplicate_event(1)),
+  )
+
+  screened = screen([first, second])
+  expect screened.repeats == 0 and screened.set_aside.first()?.conflict.reason == reason
+}
+
+expect screen(List<Event<Int>>()) == Screened { events: [], repeats: 0, set_aside: [] }
+
+unique type Receipt { number: Int }
+
+test "payloads needn't be copied or compared" {
+  screened = screen(List.filled_by(3, number => {
+    Event.new(request_of("a", 7), 1, "http", Receipt { number })
+  }))
+
+  expect screened.repeats == 2 and screened.events.map(event => event.payload.number) == [0]
+}
+
+// Few values, so that events often repeat or clash. Most have no flaw, so some requests are good.
+data Sent { request: Few, id: Few, flaw: u8 }
+type Few = Int where 0 <= it < 4
+
+// Each payload is the event's position, which tells the copies apart.
+fn batch_of(sent: [Sent]) -> List<Event<Int>> {
+  List.filled_by(sent.size, at => {
+    Sent { request, id, flaw } = sent[at]
+    event = Event.new(
+      request_of("{request}", if flaw % 16 == 5 { 6 } else { 7 }),
+      u64(id),
+      if flaw % 16 == 6 { "query" } else { "http" },
+      at,
+      size: if flaw % 16 == 7 { 2 } else { 1 },
+      ancestors: match flaw % 16 {
+        8 => [u64(id + 1)]
+        9 => [u64(id + 1), 0]
+        else => if id == 0 { [] } else { [u64(id - 1)] }
+      },
+    )
+
+    event.thinned(from_eighth(if flaw % 16 == 10 { 1 } else { 0 })) else panic("it passes")
+  })
+}
+
+fn blanked(take event: Event<Int>) -> Event<Int> {
+  event.payload = 0
+  event
+}
+
+// Compares every pair of events, and gives each request to `rebuild` alone.
+fn model(batch: [Event<Int>]) -> Screened<Int> {
+  firsts = batch.filter(event => not batch[..event.payload].map(blanked).has(blanked(event)))
+  var request_ids = List<Text>(), set_aside = List<SetAside<Int>>()
+  for event in batch { request_ids.push_unique(event.request.id) }
+
+  for id in request_ids {
+    _ = rebuild(firsts.filter(event => event.request.id == id)) catch conflict {
+      set_aside.push(SetAside { conflict, events: batch.filter(event => event.request.id == id) })
+    }
+  }
+
+  rest = batch.filter(event => not set_aside.any(request => request.events.has(event)))
+  Screened {
+    events: rest.filter(event => firsts.has(event)),
+    repeats: rest.count(event => not firsts.has(event)),
+    set_aside,
+  }
+}
+
+test "any batch is screened as a slow model does it, and the good events rebuild" (
+  sent: List<Sent>,
+) {
+  batch = batch_of(sent)
+  screened = screen(batch)
+  expect screened == model(batch)
+
+  expect rebuild(screened.events).sum(trace => trace.nodes.size) == screened.events.size
+  expect with_full_ancestry(screened.events).size == screened.events.size
+  expect screen(screened.events) == Screened { events: screened.events, repeats: 0, set_aside: [] }
+}
