@@ -2,7 +2,8 @@
 
 import ./tracesample {
   Event, Policy, Randomness, EventId, Request, are_consistent, survivors, thin, thin_to_budget,
-  with_full_ancestry,
+  with_full_ancestry, thin_in_proportion, screen, rebuild, SetAside, without_repeats, in_request,
+  outside, ids_of,
 }
 
 // Within one request, keeping an event at a low rate means keeping all those at higher rates.
@@ -94,7 +95,7 @@ pub proof fn filling_in_keeps_thresholds(events: List<Event<Int>>) {
   }
 }
 
-// `rebuild` accepts any consistent events. These four laws show that real ones are: adding a root
+// `rebuild` accepts any consistent events. These five laws show that real ones are: adding a root
 // or a child with an unused id keeps them so, and so does any stage or budget.
 pub proof fn roots_are_consistent(
   events: List<Event<Int>>,
@@ -141,4 +142,100 @@ pub proof fn budgets_keep_events_consistent(events: List<Event<Int>>, budget: Si
   claim are_consistent(thin_to_budget(events, budget).events)
 
   stages_keep_events_consistent(events, Policy { others: thin_to_budget(events, budget).threshold })
+}
+
+pub proof fn shares_keep_events_consistent(events: List<Event<Int>>, policy: Policy, budget: Size) {
+  require are_consistent(events)
+
+  claim are_consistent(thin_in_proportion(events, policy, budget).events)
+
+  stages_keep_events_consistent(events, thin_in_proportion(events, policy, budget).policy)
+}
+
+// Screening counts each event once: as good, as a repeat, or set aside. This law and the next three
+// make their calls as a program would, since a lemma would have to show that those never panic.
+pub fn screening_counts_every_event(events: List<Event<Int>>) -> ProofOnly<Bool> {
+  claim result
+
+  screened = screen(events)
+  proof sizes_add_up(events, screened.set_aside)
+  spec aside = screened.set_aside.sum(request => request.events.size)
+  proof_only(screened.events.size + screened.repeats + aside == events.size)
+}
+
+proof fn sizes_add_up(events: [Event<Int>], set_aside: [SetAside<Int>]) {
+  require ids_of(set_aside).all_distinct(id => id)
+  require every request in set_aside {
+    request.events == in_request(events, request.conflict.request_id)
+  }
+
+  claim outside(events, ids_of(set_aside)).size + set_aside.sum(request => request.events.size)
+    == events.size
+
+  if set_aside.last() is some(last) {
+    earlier = set_aside[..set_aside.size - 1]
+    sizes_add_up(events, earlier)
+    one_more_outside(events, ids_of(earlier), last.conflict.request_id)
+  }
+}
+
+proof fn one_more_outside(events: [Event<Int>], ids: [Text], id: Text) {
+  require not ids.has(id)
+
+  claim outside(events, ids + [id]).size + in_request(events, id).size == outside(events, ids).size
+}
+
+// `rebuild` accepts the good events of any batch.
+pub fn good_events_rebuild(events: List<Event<Int>>) -> Bool {
+  claim result
+
+  screened = screen(events)
+  spec ids = ids_of(screened.set_aside)
+  _ = rebuild(screened.events) catch conflict {
+    proof request_is_whole(without_repeats(events), ids, conflict.request_id)
+    return false
+  }
+
+  true
+}
+
+proof fn request_is_whole(events: [Event<Int>], ids: [Text], id: Text) {
+  claim in_request(outside(events, ids), id)
+    == if ids.has(id) { [] } else { in_request(events, id) }
+}
+
+// Screening takes nothing from a batch that `rebuild` accepts.
+pub fn batches_that_rebuild_are_unchanged(events: List<Event<Int>>) -> Bool {
+  claim result
+
+  _ = rebuild(events) catch _ { return true }
+  prove events.all_distinct(event => (event.request.id, event.id))
+  proof distinct_events_stay(events)
+
+  screened = screen(events)
+  screened.events == events and screened.repeats == 0 and screened.set_aside.is_empty()
+}
+
+proof fn distinct_events_stay(events: [Event<Int>]) {
+  require events.all_distinct(event => (event.request.id, event.id))
+
+  claim without_repeats(events) == events
+}
+
+// A request is set aside with the conflict that `rebuild` gives for it alone, without its repeats.
+pub fn conflicts_are_those_of_rebuild(
+  events: List<Event<Int>>,
+  at: Size,
+  alone: List<Event<Int>>,
+) -> ProofOnly<Bool> {
+  claim result
+
+  screened = screen(events)
+  request = screened.set_aside.get(at) else return proof_only(true)
+  spec is_alone = alone == in_request(without_repeats(events), request.conflict.request_id)
+  _ = rebuild(alone) catch conflict {
+    return proof_only(not is_alone or conflict == request.conflict)
+  }
+
+  proof_only(not is_alone)
 }

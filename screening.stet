@@ -13,9 +13,37 @@ pub data SetAside<T: Owned> { conflict: Conflict, events: List<Event<T>> }
 // Drops each event that equals an earlier one in all but its payload, and sets aside the requests
 // that still conflict, in the order that each first appears. The rest keep their order.
 pub fn screen<T: Owned>(take events: List<Event<T>>) -> Screened<T> {
+  spec firsts = without_repeats(old events)
+
+  // Each event is accounted for once.
+  claim identical(result.events, outside(firsts, ids_of(result.set_aside)))
+  claim result.events.size + result.repeats == outside(old events, ids_of(result.set_aside)).size
+  claim ids_of(result.set_aside).all_distinct(id => id)
+  claim every request in result.set_aside {
+    identical(request.events, in_request(old events, request.conflict.request_id))
+  }
+
+  // A request is set aside only if it's refused without its repeats, and good only if it isn't.
+  claim every request in result.set_aside {
+    is_refused(in_request(firsts, request.conflict.request_id), request.conflict.reason)
+  }
+
+  claim every event in result.events { is_accepted(in_request(firsts, event.request.id)) }
+
   is_repeat = find_repeats(events)
   var refused = refused_requests(events, is_repeat), good = List<Event<T>>(), repeats = 0
+  spec found = refused
+  spec ids = refused.keys()
   for at, event in take events {
+    invariant identical(good, outside(without_repeats((old events)[..at]), ids))
+    invariant repeats >= 0 and good.size + repeats == outside((old events)[..at], ids).size
+    invariant refused.keys() == ids
+    invariant every id, request in refused {
+      found.get(id) is some(empty)
+        and request.conflict == empty.conflict
+        and identical(request.events, in_request((old events)[..at], id))
+    }
+
     if edit refused.get(event.request.id) is some(request) {
       request.events.push(event)
     } else if is_repeat[at] {
@@ -26,8 +54,15 @@ pub fn screen<T: Owned>(take events: List<Event<T>>) -> Screened<T> {
   }
 
   var set_aside = List<SetAside<T>>()
-  for (_, request) in take refused.into_list() { set_aside.push(request) }
+  spec filled = refused
+  for at, (_, request) in take refused.into_list() {
+    invariant set_aside.size == at
+    invariant every done, one in set_aside { identical(one, filled.value_at(done)) }
 
+    set_aside.push(request)
+  }
+
+  prove ids_of(set_aside) == ids
   Screened { events: good, repeats, set_aside }
 }
 
@@ -56,10 +91,18 @@ fn heading_of<T: Owned>(event: Event<T>) -> Heading {
 
 // Returns whether each event is a repeat.
 fn find_repeats<T: Owned>(events: [Event<T>]) -> List<Bool> {
-  claim result.size == events.size
+  claim marks_repeats(result, events)
 
   var seen = Set<Heading>(), is_repeat = List<Bool>()
-  for event in events { is_repeat.push(not seen.add(heading_of(event))) }
+  for at, event in events {
+    invariant marks_repeats(is_repeat, events[..at])
+    invariant every earlier in events[..at] { seen.has(heading_of(earlier)) }
+    invariant every heading in seen {
+      any earlier in events[..at] { heading_of(earlier) == heading }
+    }
+
+    is_repeat.push(not seen.add(heading_of(event)))
+  }
 
   is_repeat
 }
@@ -67,14 +110,31 @@ fn find_repeats<T: Owned>(events: [Event<T>]) -> List<Bool> {
 // Returns the requests to set aside, by their ids, and with no events yet.
 fn refused_requests<T: Owned>(events: [Event<T>], is_repeat: [Bool]) -> Map<Text, SetAside<T>> {
   proved require is_repeat.size == events.size
+  proved require marks_repeats(is_repeat, events)
+
+  spec firsts = without_repeats(events)
+  claim every id, request in result { is_empty_refusal(request, id, firsts) }
+  claim every event in firsts {
+    result.has(event.request.id) or is_accepted(in_request(firsts, event.request.id))
+  }
 
   var groups = Map<Str, List<read Event<T>>>()
   for at, event in events {
+    invariant every done in without_repeats(events[..at]) { groups.has(done.request.id) }
+    invariant every request_id, group in groups {
+      group.size > 0 and identical(group, in_request(without_repeats(events[..at]), request_id))
+    }
+
     if not is_repeat[at] { groups.get_or_insert(event.request.id, []).push(event) }
   }
 
   var refused = Map<Text, SetAside<T>>()
   for request_id, group in groups {
+    invariant every id, request in refused { is_empty_refusal(request, id, firsts) }
+    invariant every id, _ in groups {
+      _rest.has(id) or refused.has(id) or is_accepted(in_request(firsts, id))
+    }
+
     _ = layout_of<T>(group) catch reason {
       refused[request_id] = SetAside { conflict: Conflict { request_id, reason }, events: [] }
     }

@@ -19,16 +19,33 @@ pub fn thin_in_proportion<T: Owned>(
 ) -> Lowered<T> {
   claim result.events.sum(event => event.size) <= budget
   claim identical(result.events, survivors(old events, result.policy))
+  claim any share in 0..=thresholds.outcomes {
+    is_lowered_by(result.policy, policy, share)
+      and is_largest_fit(old events, policy, budget, share)
+  }
 
-  lowered = lowered_policy(policy, largest_share(events, policy, budget))
+  // No kind's rate goes up.
+  claim every kind: Text {
+    result.policy.threshold(kind).cutoff >= policy.threshold(kind).cutoff
+  }
+
+  share = largest_share(events, policy, budget)
+  lowered = lowered_policy(policy, share)
+  proof survivors_have_size_at_share(events, policy, share, lowered)
   Lowered { events: thin(events, lowered), policy: lowered }
 }
 
 // A share acts like one threshold for all kinds, which passes that many integers, if each event's
 // integer is replaced by the highest cutoff at which it would survive.
 fn largest_share<T: Owned>(events: [Event<T>], policy: Policy, budget: Size) -> Share {
+  claim is_largest_fit(events, policy, budget, result)
+
   var loads = List<Load>()
-  for event in events {
+  for at, event in events {
+    invariant every share in 0..=thresholds.outcomes {
+      load_from(loads, thresholds.outcomes - share) == size_at_share(events[..at], policy, share)
+    }
+
     needed = least_share(policy.threshold(event.kind), event.request.randomness) else continue
     loads.push(Load { randomness: thresholds.outcomes - needed, size: event.size })
   }
@@ -38,6 +55,12 @@ fn largest_share<T: Owned>(events: [Event<T>], policy: Policy, budget: Size) -> 
 
 // Returns the least share at which the integer still passes, or none if it doesn't pass even now.
 fn least_share(threshold: Threshold, randomness: Randomness) -> Share? {
+  claim every share in 0..=thresholds.outcomes {
+    (randomness >= cutoff_at_share(threshold, share)) == (result is some(least) and least <= share)
+  }
+
+  claim result != 0
+
   if not threshold.keeps(randomness) { return none }
   passing = thresholds.outcomes - threshold.cutoff
   needed = thresholds.outcomes - randomness
@@ -45,13 +68,61 @@ fn least_share(threshold: Threshold, randomness: Randomness) -> Share? {
 }
 
 fn lowered_policy(policy: Policy, share: Share) -> Policy {
+  claim is_lowered_by(result, policy, share)
+
   var kinds = copy policy.kinds
   for _, edit threshold in kinds { threshold = lowered_threshold(threshold, share) }
   Policy { others: lowered_threshold(policy.others, share), kinds }
 }
 
 fn lowered_threshold(threshold: Threshold, share: Share) -> Threshold {
+  claim result.cutoff == cutoff_at_share(threshold, share)
+  claim result.cutoff >= threshold.cutoff
+
   passing = thresholds.outcomes - threshold.cutoff
   left = passing.mul_div(share, thresholds.outcomes, :floor) else never
   Threshold { cutoff: thresholds.outcomes - left }
+}
+
+// A threshold that passed k integers passes k × share / 2^56 of them, rounded down.
+pub spec fn cutoff_at_share(threshold: Threshold, share: Int) -> Int {
+  (1 << 56) - ((1 << 56) - threshold.cutoff) * share / (1 << 56)
+}
+
+// It lists the same kinds as the given policy, and has each of its thresholds at this share.
+pub spec fn is_lowered_by(lowered: Policy, given: Policy, share: Int) -> Bool {
+  lowered.others.cutoff == cutoff_at_share(given.others, share) and every kind: Text {
+    lowered.kinds.has(kind) == given.kinds.has(kind)
+      and lowered.threshold(kind).cutoff == cutoff_at_share(given.threshold(kind), share)
+  }
+}
+
+// The total size of the events that would survive at this share.
+pub spec fn size_at_share<T: Owned>(events: [Event<T>], policy: Policy, share: Int) -> Int {
+  events.sum(event => {
+    cutoff = cutoff_at_share(policy.threshold(event.kind), share)
+    if event.request.randomness >= cutoff { event.size } else { 0 }
+  })
+}
+
+// The events fit the budget at this share, and at no larger one.
+pub spec fn is_largest_fit<T: Owned>(
+  events: [Event<T>],
+  policy: Policy,
+  budget: Int,
+  share: Int,
+) -> Bool {
+  size_at_share(events, policy, share) <= budget
+    and every larger in share + 1..=1 << 56 { size_at_share(events, policy, larger) > budget }
+}
+
+proof fn survivors_have_size_at_share<T: Owned>(
+  events: [Event<T>],
+  policy: Policy,
+  share: Int,
+  lowered: Policy,
+) {
+  require is_lowered_by(lowered, policy, share)
+
+  claim survivors(events, lowered).sum(event => event.size) == size_at_share(events, policy, share)
 }

@@ -3,7 +3,7 @@
 
 pub module
 
-part thinning, budgets, shares, trees, tree_rules, screening, estimates
+part thinning, budgets, shares, trees, tree_rules, screening, screening_rules, estimates
 
 must only panic explicitly
 

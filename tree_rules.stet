@@ -27,6 +27,19 @@ pub spec fn in_request<T: Owned>(events: [Event<T>], request_id: Str) -> [Event<
   events.filter(event => event.request.id == request_id)
 }
 
+spec fn is_one_request<T: Owned>(events: [Event<T>]) -> Bool {
+  every event in events { event.request.id == events[0].request.id }
+}
+
+// One request's events pass the checks that `rebuild` and `screen` share.
+pub spec fn is_accepted<T: Owned>(events: [Event<T>]) -> Bool {
+  events.size <= Size.max_items() and layout_of<T>(events) succeeds
+}
+
+pub spec fn is_refused<T: Owned>(events: [Event<T>], reason: ConflictReason) -> Bool {
+  0 < events.size <= Size.max_items() and layout_of<T>(events) fails found and found == reason
+}
+
 // The trace has each of these events once, as it is, and no others. They share its request, no two
 // share an id, and each is in its place.
 pub spec fn is_trace_of<T: Owned>(trace: Trace<T>, events: [Event<T>]) -> Bool {

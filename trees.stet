@@ -39,6 +39,15 @@ Conflict is Shown {
 pub fn rebuild<T: Owned>(take events: List<Event<T>>) -> List<Trace<T>> fails Conflict {
   claim if are_consistent(old events) { succeeds }
 
+  // Each request is judged alone.
+  claim if succeeds {
+    every event in old events { is_accepted(in_request(old events, event.request.id)) }
+  }
+
+  claim if fails conflict {
+    is_refused(in_request(old events, conflict.request_id), conflict.reason)
+  }
+
   // Each request has one trace, which is made of just its events.
   claim if succeeds { result.all_distinct(trace => trace.request.id) }
   claim if succeeds {
@@ -68,6 +77,7 @@ pub fn rebuild<T: Owned>(take events: List<Event<T>>) -> List<Trace<T>> fails Co
     invariant traces.size == at
     invariant every done, trace in traces { trace.request.id == request_ids[done] }
     invariant every trace in traces { is_trace_of(trace, in_request(old events, trace.request.id)) }
+    invariant every trace in traces { is_accepted(in_request(old events, trace.request.id)) }
 
     traces.push(trace_of(group) catch reason { fail Conflict { request_id, reason } })
   }
@@ -76,10 +86,11 @@ pub fn rebuild<T: Owned>(take events: List<Event<T>>) -> List<Trace<T>> fails Co
 }
 
 fn trace_of<T: Owned>(take events: List<Event<T>>) -> Trace<T> fails ConflictReason {
-  proved require every event in events { event.request.id == events[0].request.id }
+  proved require is_one_request(events)
 
   claim if are_consistent(old events) { succeeds }
-  claim if succeeds { is_trace_of(result, old events) }
+  claim if succeeds { is_trace_of(result, old events) and is_accepted(old events) }
+  claim if fails reason { is_refused(old events, reason) }
 
   places = layout_of<T>(events.map(event => event))
   request = copy (events.first() else panic("a group begins with an event")).request
@@ -89,18 +100,15 @@ fn trace_of<T: Owned>(take events: List<Event<T>>) -> Trace<T> fails ConflictRea
 // Where one request's events go in its trace. This makes all the checks, and only borrows the
 // events, so a caller still has them after a refusal.
 fn layout_of<T: Owned>(events: [read Event<T>]) -> List<Place> fails ConflictReason {
-  proved require every event in events { event.request.id == events[0].request.id }
-
-  claim if are_consistent(events) { succeeds }
+  claim if is_one_request(events) and are_consistent(events) { succeeds }
   claim if succeeds { is_layout_of(result, events) }
   claim if succeeds { events.all_distinct(event => event.id) }
   claim if succeeds {
-    every event in events { event.request == events[0].request }
+    every event in events { event.request.randomness == events[0].request.randomness }
   }
 
   var positions = Map<EventId, Size>()
   for at, event in events {
-    invariant every done in 0..at { events[done].request == events[0].request }
     invariant every done in 0..at { positions.get(events[done].id) == done }
     invariant every id, done in positions { done < at and events[done].id == id }
 
