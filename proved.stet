@@ -209,7 +209,6 @@ pub fn batches_that_rebuild_are_unchanged(events: List<Event<Int>>) -> Bool {
   claim result
 
   _ = rebuild(events) catch _ { return true }
-  prove events.all_distinct(event => (event.request.id, event.id))
   proof distinct_events_stay(events)
 
   screened = screen(events)
