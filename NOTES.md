@@ -8,9 +8,12 @@ None.
 3. An event's weight always reflects the strictest threshold that it passed.
 4. What `thin_to_budget` keeps fits its budget, no request is split by it, and no looser threshold would have fitted.
 5. Every surviving event is in its request's tree once, under its nearest surviving ancestor.
-6. Averaged over the random integers, an estimate is the true count, apart from the bias after a budget, kinds whose rate is 0, and requests that were set aside.
+6. Averaged over the random integers, an estimate is the true count, apart from the bias after a budget, kinds whose rate is 0, requests that were set aside, and events that a store refused.
 7. What `thin_in_proportion` keeps fits its budget, no larger share would have fitted, and no kind's rate goes up.
 8. `screen` accounts for each event once: as good, as a repeat, or set aside. The good events always rebuild, and a batch that already rebuilds comes back unchanged.
+9. After every offer, a store's events and current policy are exactly what `thin_in_proportion` gives, with the starting policy, for all the events offered so far that weren't repeats or refused.
+10. A store's events always fit its budget and always rebuild, however it was made.
+11. If no events conflict, merging two stores gives the same as offering the first's whole stream and then the second's to one store with the smaller budget.
 
 ## Other rules
 - The random integer has 56 bits, and passes a threshold if it's at least as large, so that OpenTelemetry can sample the same requests.
@@ -23,10 +26,18 @@ None.
 - Once a request doesn't fit in `thin_to_budget`, all those with lower integers go too, even small ones that would have fitted. So one very large request can leave much of the budget unused.
 - `one_in` and `from_rate` refuse a rate above 0 and below 1 in 2^56, rather than round it.
 - One bad request or resent event fails a whole `rebuild` or `with_full_ancestry`. A caller who wants to carry on calls `screen` first, which never fails.
-- A repeat equals an earlier event of the batch in all but its payload, and the first copy stays. So a copy with another threshold isn't a repeat, but a conflict.
+- In `screen`, a repeat equals an earlier event of the batch in all but its payload, and the first copy stays. So a copy with another threshold isn't a repeat, but a conflict.
 - A request that `rebuild` would refuse even without its repeats is set aside, with the `Conflict` that it alone would then give, and all its events as they came. Its repeats aren't in the count.
 - Good events are unchanged and keep their order, and requests set aside are in order of first appearance.
 - The time of `screen` grows with the batch as that of `rebuild` does, however many requests are bad.
 - A request with no events is in no count of requests.
 - Only the events that are there can form a cycle. Lists of ancestors that disagree in another way, such as on the order of missing events, are accepted, and each event is placed by its own list.
 - `with_full_ancestry` learns only from an event's nearest ancestor that's there, and not from its siblings, its descendants or other ancestors that it lists. Where the two lists disagree on an order, the ancestor's stands. Ids that only the event lists go as far out as its own order allows.
+- A store's share begins at 2^56 and never rises. Its events are in order of arrival, each as a stage with the current policy would leave it.
+- An offer's outcome is the first that applies: dropped if it fails the current policy, a repeat, refused, and otherwise kept or dropped as the share falls just far enough. The first three change nothing.
+- In a store, a repeat equals a held event in all but its payload once both have been through the current policy. So a copy with another threshold is a conflict only while the current policy is looser than one of the two.
+- A refused event comes back as it was offered, with the `Conflict` that `rebuild` would give for its request's held events followed by it. Those stay.
+- A store remembers nothing of events that are gone, and its memory follows what it holds. Averaged over a stream, an offer's time grows at most with the logarithm of the number held, for trees of ordinary depth, however wide.
+- Stores merge if their starting policies give every kind the same threshold, whichever kinds they list. The result lists the first's. Otherwise both are unchanged.
+- A merge begins as the first store, with the smaller budget and the lower share, lowered further if it must be. It's then offered the second's events in order, as that store would show them, and those refused come back in that form.
+- A saved store has its starting policy, budget, share and events, and behaves as the original once it's read. Reading refuses one whose events overrun its budget, fail its current policy or wouldn't rebuild, as with an event that's there twice.
