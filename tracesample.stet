@@ -3,12 +3,13 @@
 
 pub module
 
-part thinning, budgets, shares, trees, tree_rules, screening, screening_rules, estimates
+part thinning, budgets, shares, trees, tree_rules, screening, screening_rules, stores, estimates
 
 must only panic explicitly
 
 import graph { Graph }
 import ./core/event_records
+import ./core/holdings { Held, Holdings }
 import ./core/policies
 import ./core/thresholds
 

@@ -1,0 +1,100 @@
+// A store that takes events as they arrive, and keeps them within a budget.
+
+part of tracesample
+
+// It holds what `thin_in_proportion` would keep of all that it has been offered, apart from repeats
+// and events that it refused. Its rates never recover, so begin a new one for each period.
+pub type Store<T: Owned> {
+  starting_policy: Policy,
+  pub readonly budget: Size,
+  share: Share,
+
+  // These get the current policy's thresholds only as they're read. Otherwise each fall of the
+  // share would have to visit them all.
+  held: Holdings<T>,
+}
+
+pub type Outcome<T: Owned> = kept | dropped | repeat | refused(Refused<T>)
+
+// An event as it was offered, and why `rebuild` wouldn't accept it with those that are held.
+pub data Refused<T: Owned> { conflict: Conflict, event: Event<T> }
+
+pub fn Store.new(take policy: Policy, budget: Size) -> Store<T> {
+  Store { starting_policy: policy, budget, share: thresholds.outcomes, held: Holdings.new() }
+}
+
+// The total of the events' sizes.
+pub fn Store.size(self) -> Size { @held.size }
+
+// The starting policy, with its rates lowered in proportion as far as the budget has called for.
+pub fn Store.policy(self) -> Policy { lowered_policy(@starting_policy, @share) }
+
+// Returns copies of the events, in order of arrival, as a stage with the current policy would leave
+// them. So their weights rise as the store fills.
+pub fn Store.events<T: Owned + Copy>(self) -> List<Event<T>> { thin(@held.events(), @policy()) }
+
+// Adds the event, unless it fails the current policy, repeats a held one or conflicts with those of
+// its request. The rates then fall just far enough for everything to fit, which may drop it too.
+pub fn Store.offer(edit self, take event: Event<T>) -> Outcome<T> {
+  threshold = @starting_policy.threshold(event.kind)
+  need = least_share(threshold, event.request.randomness) else return :dropped
+  if need > @share { return :dropped }
+  if is_held(@held, event, lowered_threshold(threshold, @share)) { return :repeat }
+  if conflict_with(@held, event) is some(reason) {
+    conflict = Conflict { request_id: event.request.id, reason }
+    return :refused(Refused { conflict, event })
+  }
+
+  @held.add(Held { event, need })
+  @share = fit(edit @held, @share, @budget)
+  if need <= @share { :kept } else { :dropped }
+}
+
+// Lowers the share just far enough that the events fit, and drops those that then fail. Returns the
+// new share.
+fn fit<T: Owned>(edit held: Holdings<T>, share: Share, budget: Size) -> Share {
+  var lowered = share
+  while held.size > budget {
+    lowered = (held.highest_need() else panic("only events take room")) - 1
+    held.drop_above(lowered)
+  }
+
+  lowered
+}
+
+// Whether the event equals a held one in all but its payload, once both have passed the threshold.
+fn is_held<T: Owned>(held: Holdings<T>, event: Event<T>, threshold: Threshold) -> Bool {
+  other = held.find(event.request.id, event.id) else return false
+  Heading { ..heading_of(other), threshold: other.threshold.stricter(threshold) }
+    == Heading { ..heading_of(event), threshold: event.threshold.stricter(threshold) }
+}
+
+// What `rebuild` would say of the request's held events followed by this one. The held ones agree
+// with each other, so this needn't look at them all, as `layout_of` would.
+fn conflict_with<T: Owned>(held: Holdings<T>, event: Event<T>) -> ConflictReason? {
+  if held.randomness_of(event.request.id) is some(shared) and shared != event.request.randomness {
+    return :mixed_randomness
+  }
+
+  if held.find(event.request.id, event.id) is not none { return :duplicate_event(event.id) }
+  if is_own_ancestor(held, event) { :circular_ancestry } else { none }
+}
+
+// Whether the event lists itself, directly or through held events. The search only goes upward, so
+// a tree's width costs nothing.
+fn is_own_ancestor<T: Owned>(held: Holdings<T>, event: Event<T>) -> Bool {
+  var seen = Set<EventId>(), waiting: List<[EventId]> = [event.ancestors]
+  while waiting.pop() is some(listed) {
+    for at, id in listed {
+      if id == event.id { return true }
+      above = held.find(event.request.id, id) else continue
+
+      // If `child` made the events, the ancestor lists nothing that this loop hasn't been through.
+      if not listed[..at].ends_with(above.ancestors) and seen.add(id) {
+        waiting.push(above.ancestors)
+      }
+    }
+  }
+
+  false
+}

@@ -1,0 +1,115 @@
+// Events and stores for the tests of a store, and a slow model of one.
+
+import tracesample { Event, EventId, Outcome, Policy, Refused, Request, Store, Threshold }
+
+pub const all = 1 << 56
+pub const eighth = 1 << 53
+
+// Passes this many integers for other kinds, and for dumps.
+pub fn passing(others: Int, dumps: Int) -> Policy {
+  Policy {
+    others: Threshold { cutoff: all - others },
+    kinds: Map.of_pairs([("dump", Threshold { cutoff: all - dumps })]),
+  }
+}
+
+pub fn starting() -> Policy { passing(all, all / 2) }
+
+// The lower a request's number, the longer it survives.
+pub fn request(number: Int) -> Request {
+  Request { id: "{number}", randomness: all - number * eighth }
+}
+
+pub fn root(number: Int, payload: Int = 0) -> Event<Int> {
+  Event.new(request(number), 1, "http", payload, size: 10)
+}
+
+pub fn dump(number: Int, size: Size = 30) -> Event<Int> { root(number).child(2, "dump", 0, size) }
+
+pub fn past_one_in(count: Int, take event: Event<Int>) -> Event<Int> {
+  event.thinned(Threshold.one_in(count)) else panic("the event should pass")
+}
+
+pub fn store_of(budget: Size, events: [Event<Int>], policy: Policy = starting()) -> Store<Int> {
+  var store = Store<Int>.new(policy, budget)
+  for event in events { _ = store.offer(event) }
+
+  store
+}
+
+// It holds dump 1, root 1 and root 2, and its rates have fallen to just under 3 in 8.
+pub fn full_store() -> Store<Int> { store_of(50, [root(3), dump(1), root(1), root(5), root(2)]) }
+pub fn full_policy() -> Policy { passing(3 * eighth - 1, 3 * eighth / 2 - 1) }
+
+pub fn weights(store: Store<Int>) -> List<Text> {
+  store.events().map(event => event.weight().to_fixed(2))
+}
+
+// All that a caller can read of a store.
+pub data View { budget: Size, size: Int, policy: Policy, events: List<Event<Int>> }
+
+pub fn view(store: Store<Int>) -> View {
+  View { budget: store.budget, size: store.size(), policy: store.policy(), events: store.events() }
+}
+
+// The view of a store that holds just these events, thinned by its policy.
+pub fn holding(budget: Size, policy: Policy, events: List<Event<Int>>) -> View {
+  size = events.sum(event => event.size)
+  View { budget, size, policy, events: tracesample.thin(events, policy) }
+}
+
+// It remembers every event that wasn't a repeat or refused, and works out the rest from those with
+// the batch calls.
+pub data Model { policy: Policy, budget: Size, counted: List<Event<Int>> = [] }
+
+pub fn Model.view(self) -> View {
+  lowered = tracesample.thin_in_proportion(@counted, @policy, @budget)
+  holding(@budget, lowered.policy, lowered.events)
+}
+
+pub fn Model.offer(edit self, event: Event<Int>) -> Outcome<Int> {
+  before = @view()
+  if tracesample.thin([event], before.policy).first() is some(thinned) {
+    if before.events.map(blanked).has(blanked(thinned)) { return :repeat }
+    own = before.events.filter(held => held.request.id == event.request.id)
+    _ = tracesample.rebuild(own + [event]) catch conflict {
+      return :refused(Refused { conflict, event })
+    }
+  }
+
+  @counted.push(event)
+  if tracesample.thin([event], @view().policy).is_empty() { :dropped } else { :kept }
+}
+
+fn blanked(take event: Event<Int>) -> Event<Int> {
+  event.payload = 0
+  event
+}
+
+// Few values, so that events often repeat, clash or need the same share.
+pub type Few = Int where 0 <= it < 4
+pub data Sent { request: Few, id: Few, flaw: u8 }
+
+// Each payload is the event's position, counted from `first`, which tells the copies apart. If
+// flaws aren't allowed, events can repeat but never conflict.
+pub fn stream_of(sent: [Sent], first: Int = 0, has_flaws: Bool = true) -> List<Event<Int>> {
+  List.filled_by(sent.size, at => {
+    (number, id) = (sent[at].request, sent[at].id)
+    flaw = if has_flaws { sent[at].flaw % 16 } else { 0 }
+    event = Event<Int>.new(
+      Request { id: "{number}", randomness: all - (number + 1) * eighth + Int(flaw == 5) },
+      u64(id),
+      if id == 3 or flaw == 6 { "dump" } else { "http" },
+      first + at,
+      size: if flaw == 7 { 100 } else { (number + id) % 4 * 10 },
+      ancestors: match flaw {
+        8 => [u64(id + 1)]
+        9 => [u64(id + 1), 0]
+        else => if id == 0 { [] } else { [u64(id - 1)] }
+      },
+    )
+
+    cutoff = if flaw >= 13 { event.request.randomness - (15 - Int(flaw)) * eighth } else { 0 }
+    event.thinned(Threshold { cutoff }) else panic("it passes")
+  })
+}
