@@ -19,6 +19,15 @@ pub type Outcome<T: Owned> = kept | dropped | repeat | refused(Refused<T>)
 // An event as it was offered, and why `rebuild` wouldn't accept it with those that are held.
 pub data Refused<T: Owned> { conflict: Conflict, event: Event<T> }
 
+// Two stores can't merge, since one share wouldn't mean the same rates in both.
+pub data DifferentPolicies {}
+
+DifferentPolicies is Shown {
+  fn text(self) -> Text {
+    "stores can merge only if they began with the same rate for every kind"
+  }
+}
+
 pub fn Store.new(take policy: Policy, budget: Size) -> Store<T> {
   Store { starting_policy: policy, budget, share: thresholds.outcomes, held: Holdings.new() }
 }
@@ -50,10 +59,29 @@ pub fn Store.offer(edit self, take event: Event<T>) -> Outcome<T> {
   if need <= @share { :kept } else { :dropped }
 }
 
+// Takes the smaller of the two budgets and the lower of the two shares, and then offers this store
+// copies of the other's events, in order. Returns those that are refused. A failure changes
+// nothing.
+pub fn Store.merge<T: Owned + Copy>(edit self, other: Store<T>) -> List<Refused<T>>
+    fails DifferentPolicies {
+  if not @starting_policy.is_equivalent(other.starting_policy) { fail DifferentPolicies {} }
+
+  @budget = min(@budget, other.budget)
+  @share = fit(edit @held, min(@share, other.share), @budget)
+
+  var refusals = List<Refused<T>>()
+  for event in take other.events() {
+    if take @offer(event) is :refused(refused) { refusals.push(refused) }
+  }
+
+  refusals
+}
+
 // Lowers the share just far enough that the events fit, and drops those that then fail. Returns the
 // new share.
 fn fit<T: Owned>(edit held: Holdings<T>, share: Share, budget: Size) -> Share {
   var lowered = share
+  held.drop_above(lowered)
   while held.size > budget {
     lowered = (held.highest_need() else panic("only events take room")) - 1
     held.drop_above(lowered)

@@ -37,3 +37,10 @@ pub fn Policy.then(self, next: Policy) -> Policy {
   prove every kind, _ in next.kinds { kinds.has(kind) }
   Policy { others: @others.stricter(next.others), kinds }
 }
+
+// Whether the two give every kind the same threshold, whichever kinds they list.
+pub fn Policy.is_equivalent(self, other: Policy) -> Bool {
+  @others == other.others
+    and @kinds.all((kind, threshold) => other.threshold(kind) == threshold)
+    and other.kinds.all((kind, threshold) => @threshold(kind) == threshold)
+}

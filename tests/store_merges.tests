@@ -1,0 +1,107 @@
+// Merging two collectors' stores, as a user of the package would.
+
+import tracesample { Conflict, DifferentPolicies, Event, Policy, Refused, Threshold }
+import ./store_samples {
+  all, passing, starting, request, root, dump, store_of, full_store, full_policy, weights, view,
+  holding, Model, Sent, stream_of,
+}
+
+test "a merge has the smaller budget, and the first store's copy of an event" {
+  var first = store_of(50, [root(3), root(1), root(6)])
+  expect first.merge(store_of(40, [dump(1), root(1, payload: 9), root(4)])) == []
+  expect view(first) == holding(40, full_policy(), [root(1), dump(1)])
+}
+
+test "stores that began with different rates don't merge, and stay as they were" {
+  policy = each(
+    passing(all, all / 4),
+    passing(all / 2, all / 2),
+    Policy { others: Threshold.keep_all() },
+    starting().then(Policy { ..starting(), kinds: Map.of_pairs([("error", Threshold.one_in(2))]) }),
+  )
+
+  var first = store_of(50, [root(3), root(1), root(6)])
+  second = store_of(40, [dump(1), root(1, payload: 9), root(4)], policy)
+  before = (view(first), view(second))
+  expect first.merge(second) fails DifferentPolicies {}
+  expect (view(first), view(second)) == before
+}
+
+test "listing a kind at the rate for others makes no difference, and the first's list stays" {
+  var listed = starting()
+  listed.kinds["error"] = Threshold.keep_all()
+  (own, other) = each((starting(), listed), (listed, starting()))
+  var first = store_of(50, [root(1)], own)
+  expect first.merge(store_of(50, [root(2)], other)) == []
+  expect view(first) == holding(50, own, [root(1), root(2)])
+}
+
+test "a merge has the lower share, even if there's room" {
+  var first = store_of(50, [root(3), root(6)])
+  expect first.merge(store_of(50, [root(1), dump(2, size: 60)])) == []
+  expect view(first) == holding(50, passing(all / 2 - 1, all / 4 - 1), [root(3), root(1)])
+  expect weights(first) == ["2.00", "2.00"]
+}
+
+test "an empty store's smaller budget still applies" {
+  var first = store_of(50, [root(3), root(1), root(2)])
+  expect first.merge(store_of(20, [])) == []
+  expect view(first) == holding(20, full_policy(), [root(1), root(2)])
+}
+
+test "an event that conflicts with the first store's comes back" {
+  var first = full_store()
+  event = Event.new(request(1), 1, "query", 0)
+  conflict = Conflict { request_id: "1", reason: :duplicate_event(1) }
+  expect first.merge(store_of(50, [event])) == [Refused { conflict, event }]
+  expect view(first) == view(full_store())
+}
+
+test "merging a store with itself changes nothing" {
+  var store = full_store()
+  expect store.merge(store) == [] and view(store) == view(full_store())
+}
+
+test "with no conflicts, a merge equals one store that's offered both streams" (
+  sent: [List<Sent>; 3],
+  budgets: [u8; 2],
+) {
+  first = stream_of(sent[0], has_flaws: false)
+  second = stream_of(sent[1], first: 1000, has_flaws: false)
+  var merged = store_of(budgets[0], first)
+  expect merged.merge(store_of(budgets[1], second)) == []
+
+  var whole = store_of(min(budgets[0], budgets[1]), first + second)
+  expect view(merged) == view(whole)
+
+  for event in stream_of(sent[2], first: 2000) {
+    expect merged.offer(event) == whole.offer(event) and view(merged) == view(whole)
+  }
+}
+
+test "with conflicts, it refuses what a slow model would" (
+  sent: [List<Sent>; 2],
+  budgets: [u8; 2],
+) {
+  var merged = store_of(budgets[0], stream_of(sent[0]))
+  second = store_of(budgets[1], stream_of(sent[1], first: 1000))
+
+  // Other kinds began at a rate of 1, so their threshold passes as many integers as the share. An
+  // event that could never fit, just below that threshold, holds the model's share there.
+  var model = Model { policy: starting(), budget: min(budgets[0], budgets[1]) }
+  model.counted = merged.events()
+  cutoff = max(merged.policy().others.cutoff, second.policy().others.cutoff)
+  if cutoff > 0 {
+    blocker = tracesample.Request { id: "blocker", randomness: cutoff - 1 }
+    model.counted.push(Event.new(blocker, 1, "http", 0, size: 1000))
+  }
+
+  var refusals = List<Refused<Int>>()
+  for event in second.events() {
+    if model.offer(event) is :refused(refused) { refusals.push(refused) }
+  }
+
+  expect merged.merge(second) == refusals
+  expect view(merged) == model.view()
+  expect merged.size() <= merged.budget and tracesample.rebuild(merged.events()) succeeds
+}
