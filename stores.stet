@@ -77,6 +77,42 @@ pub fn Store.merge<T: Owned + Copy>(edit self, other: Store<T>) -> List<Refused<
   refusals
 }
 
+// How a store is written. The current policy wouldn't do in place of the starting one and the
+// share, since it has been rounded.
+pub data SavedStore<T: Owned> {
+  starting_policy: Policy,
+  budget: Size,
+  share: Share,
+  events: List<Event<T>>,
+}
+
+pub SavedStore<T: Json + Owned> is Json
+pub SavedStore<T: Bytes<For> + Owned> is Bytes
+
+pub Store<T: Owned + Copy> is StandIn {
+  fn stand_in(self) -> SavedStore<T> {
+    SavedStore {
+      starting_policy: @starting_policy,
+      budget: @budget,
+      share: @share,
+      events: @events(),
+    }
+  }
+
+  rejection = "must have events that fit its budget, pass its current policy and rebuild"
+
+  // Good events are all kept, and leave the share as it was.
+  fn from_stand_in(take saved: SavedStore<T>) -> Store<T>? {
+    SavedStore { starting_policy, budget, share, events } = take saved
+    var store = Store<T> { starting_policy, budget, share, held: Holdings.new() }
+    for event in take events {
+      if store.offer(event) is not :kept or store.share != share { return none }
+    }
+
+    store
+  }
+}
+
 // Lowers the share just far enough that the events fit, and drops those that then fail. Returns the
 // new share.
 fn fit<T: Owned>(edit held: Holdings<T>, share: Share, budget: Size) -> Share {

@@ -7,7 +7,9 @@ part thinning, budgets, shares, trees, tree_rules, screening, screening_rules, s
 
 must only panic explicitly
 
+import bytes { Bytes }
 import graph { Graph }
+import json { Json }
 import ./core/event_records
 import ./core/holdings { Held, Holdings }
 import ./core/policies
