@@ -3,7 +3,7 @@
 import ./tracesample {
   Event, Policy, Randomness, EventId, Request, are_consistent, survivors, thin, thin_to_budget,
   with_full_ancestry, thin_in_proportion, screen, rebuild, SetAside, without_repeats, in_request,
-  outside, ids_of,
+  outside, ids_of, Store, Refused, one_more_counted, same_as_the_batch,
 }
 
 // Within one request, keeping an event at a low rate means keeping all those at higher rates.
@@ -238,3 +238,34 @@ pub fn conflicts_are_those_of_rebuild(
 
   proof_only(not is_alone)
 }
+
+// After any offers, a store has what the budget in proportion gives for the events that weren't
+// repeats or refused.
+pub fn stores_agree_with_the_batch(policy: Policy, budget: Size, events: List<Event<Int>>) -> Bool {
+  claim result
+
+  var store = Store<Int>.new(policy, budget), counted = List<Event<Int>>()
+  for event in events {
+    invariant store.budget == budget and identical(store.began_with(), policy)
+    invariant store.stands_for(counted)
+
+    spec before = store
+    if store.offer(event) is :kept | :dropped {
+      proof one_more_counted(before, counted, event, store)
+      counted.push(event)
+    }
+  }
+
+  spec all_counted = counted
+  lowered = thin_in_proportion(counted, policy, budget)
+  current = store.policy()
+  proof same_as_the_batch(store, all_counted, current, lowered.policy)
+  store.events() == lowered.events and current == lowered.policy
+}
+
+// These have the claims on merging and reading proved too.
+pub fn merged(edit store: Store<Int>, other: Store<Int>) -> List<Refused<Int>> {
+  store.merge(other)
+}
+
+pub fn read_back(store: Store<Int>) -> Store<Int>? { Store<Int>.from_stand_in(store.stand_in()) }

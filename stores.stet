@@ -13,6 +13,8 @@ pub type Store<T: Owned> {
   // share would have to visit them all.
   held: Holdings<T>,
 }
+  claim @held.size <= @budget
+  claim every one in @held.all() { one.need <= @share and has_its_need(one, @starting_policy) }
 
 pub type Outcome<T: Owned> = kept | dropped | repeat | refused(Refused<T>)
 
@@ -29,6 +31,9 @@ DifferentPolicies is Shown {
 }
 
 pub fn Store.new(take policy: Policy, budget: Size) -> Store<T> {
+  claim result.budget == budget and identical(result.began_with(), old policy)
+  claim result.stands_for([])
+
   Store { starting_policy: policy, budget, share: thresholds.outcomes, held: Holdings.new() }
 }
 
@@ -36,15 +41,49 @@ pub fn Store.new(take policy: Policy, budget: Size) -> Store<T> {
 pub fn Store.size(self) -> Size { @held.size }
 
 // The starting policy, with its rates lowered in proportion as far as the budget has called for.
-pub fn Store.policy(self) -> Policy { lowered_policy(@starting_policy, @share) }
+pub fn Store.policy(self) -> Policy {
+  claim @has_policy(result)
+
+  lowered_policy(@starting_policy, @share)
+}
 
 // Returns copies of the events, in order of arrival, as a stage with the current policy would leave
 // them. So their weights rise as the store fills.
-pub fn Store.events<T: Owned + Copy>(self) -> List<Event<T>> { thin(@held.events(), @policy()) }
+pub fn Store.events<T: Owned + Copy>(self) -> List<Event<T>> {
+  claim identical(result, @shown())
+
+  // However the store was made, they fit, and no request has an id twice or two random integers.
+  claim result.sum(event => event.size) == @size() and @size() <= @budget
+  claim all_can_join(result)
+
+  policy = @policy()
+  proof shown_are_survivors(self, policy)
+  proof held_can_join(@held)
+  thin(@held.events(), policy)
+}
 
 // Adds the event, unless it fails the current policy, repeats a held one or conflicts with those of
 // its request. The rates then fall just far enough for everything to fit, which may drop it too.
 pub fn Store.offer(edit self, take event: Event<T>) -> Outcome<T> {
+  spec before = old self
+  claim @budget == before.budget and identical(@starting_policy, before.starting_policy)
+  claim @share <= before.share
+
+  // The first three outcomes change nothing.
+  claim if result is :repeat | :refused(_) or not before.admits(old event) {
+    identical(self, before)
+  }
+
+  claim (result is :repeat) == (before.admits(old event) and before.has_copy_of(old event))
+  claim (result is :refused(_))
+    == (before.admits(old event)
+      and not before.has_copy_of(old event)
+      and before.clashes_with(old event))
+
+  claim if result is :refused(refused) { identical(refused.event, old event) }
+  claim if result is :kept | :dropped { (result is :kept) == @admits(old event) }
+  claim if result is :kept | :dropped { has_taken(before, old event, self) }
+
   threshold = @starting_policy.threshold(event.kind)
   need = least_share(threshold, event.request.randomness) else return :dropped
   if need > @share { return :dropped }
@@ -55,7 +94,10 @@ pub fn Store.offer(edit self, take event: Event<T>) -> Outcome<T> {
   }
 
   @held.add(Held { event, need })
+  spec joined = @held.all()
   @share = fit(edit @held, @share, @budget)
+  proof needs_decide(joined, @starting_policy, @share)
+  proof needs_decide(joined, @starting_policy, min(@share + 1, before.share))
   if need <= @share { :kept } else { :dropped }
 }
 
@@ -64,6 +106,12 @@ pub fn Store.offer(edit self, take event: Event<T>) -> Outcome<T> {
 // nothing.
 pub fn Store.merge<T: Owned + Copy>(edit self, other: Store<T>) -> List<Refused<T>>
     fails DifferentPolicies {
+  claim succeeds == (old @starting_policy).is_equivalent(other.starting_policy)
+
+  claim if fails { identical(self, old self) }
+  claim if succeeds { @budget == min(old @budget, other.budget) }
+  claim if succeeds { @share <= min(old @share, other.share) }
+
   if not @starting_policy.is_equivalent(other.starting_policy) { fail DifferentPolicies {} }
 
   @budget = min(@budget, other.budget)
@@ -71,6 +119,8 @@ pub fn Store.merge<T: Owned + Copy>(edit self, other: Store<T>) -> List<Refused<
 
   var refusals = List<Refused<T>>()
   for event in take other.events() {
+    invariant @budget == min(old @budget, other.budget) and @share <= min(old @share, other.share)
+
     if take @offer(event) is :refused(refused) { refusals.push(refused) }
   }
 
@@ -116,10 +166,22 @@ pub Store<T: Owned + Copy> is StandIn {
 // Lowers the share just far enough that the events fit, and drops those that then fail. Returns the
 // new share.
 fn fit<T: Owned>(edit held: Holdings<T>, share: Share, budget: Size) -> Share {
+  proved require every one in held.all() { one.need > 0 }
+
+  spec given = (old held).all()
+  claim result <= share and held.size <= budget
+  claim identical(held.all(), within(given, result))
+  claim result == share or size_of(within(given, result + 1)) > budget
+
   var lowered = share
   held.drop_above(lowered)
   while held.size > budget {
-    lowered = (held.highest_need() else panic("only events take room")) - 1
+    invariant lowered <= share and identical(held.all(), within(given, lowered))
+    invariant lowered == share or size_of(within(given, lowered + 1)) > budget
+
+    highest = held.highest_need() else never
+    proof lower_share(given, lowered, highest)
+    lowered = highest - 1
     held.drop_above(lowered)
   }
 
@@ -128,6 +190,8 @@ fn fit<T: Owned>(edit held: Holdings<T>, share: Share, budget: Size) -> Share {
 
 // Whether the event equals a held one in all but its payload, once both have passed the threshold.
 fn is_held<T: Owned>(held: Holdings<T>, event: Event<T>, threshold: Threshold) -> Bool {
+  claim result == any one in held.all() { is_copy(one.event, event, threshold.cutoff) }
+
   other = held.find(event.request.id, event.id) else return false
   Heading { ..heading_of(other), threshold: other.threshold.stricter(threshold) }
     == Heading { ..heading_of(event), threshold: event.threshold.stricter(threshold) }
@@ -136,6 +200,8 @@ fn is_held<T: Owned>(held: Holdings<T>, event: Event<T>, threshold: Threshold) -
 // What `rebuild` would say of the request's held events followed by this one. The held ones agree
 // with each other, so this needn't look at them all, as `layout_of` would.
 fn conflict_with<T: Owned>(held: Holdings<T>, event: Event<T>) -> ConflictReason? {
+  claim (result is not none) == has_clash(held, event)
+
   if held.randomness_of(event.request.id) is some(shared) and shared != event.request.randomness {
     return :mixed_randomness
   }

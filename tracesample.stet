@@ -3,7 +3,16 @@
 
 pub module
 
-part thinning, budgets, shares, trees, tree_rules, screening, screening_rules, stores, estimates
+part thinning
+part budgets
+part shares
+part trees
+part tree_rules
+part screening
+part screening_rules
+part stores
+part store_rules
+part estimates
 
 must only panic explicitly
 
@@ -11,7 +20,7 @@ import bytes { Bytes }
 import graph { Graph }
 import json { Json }
 import ./core/event_records
-import ./core/holdings { Held, Holdings }
+import ./core/holdings { Held, Holdings, all_can_join, can_join, held_can_join, size_of, within }
 import ./core/policies
 import ./core/thresholds
 

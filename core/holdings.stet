@@ -18,32 +18,67 @@ pub type Holdings<T: Owned> {
   // The total of the events' sizes.
   pub readonly size: Int = 0,
 }
+  claim @size == size_of(present(@slots))
+  claim is_heap(@queue.items(), needs_more) and is_queue_of(@queue.items(), @slots)
+  claim is_index_of(@requests, @slots)
 
 data HeldRequest { randomness: Randomness, positions: Map<EventId, Size> = Map() }
 data Queued { need: Size, at: Size }
 
 fn needs_more(a: Queued, b: Queued) -> Bool { a.need > b.need }
 
-pub fn Holdings.new() -> Holdings<T> { Holdings {} }
+pub fn Holdings.new() -> Holdings<T> {
+  claim result.all().is_empty()
+
+  Holdings {}
+}
 
 pub fn Holdings.events<T: Owned + Copy>(self) -> List<Event<T>> {
+  claim identical(result, @all().map(held => held.event))
+
   @slots.filter_map(slot => slot?.event)
 }
 
 pub fn Holdings.find(self, request_id: Str, id: EventId) -> read Event<T>? {
+  claim if result is some(event) {
+    has_ids(event, request_id, id) and any held in @all() { identical(held.event, event) }
+  }
+
+  claim every held in @all() {
+    if has_ids(held.event, request_id, id) {
+      result is some(event) and identical(held.event, event)
+    }
+  }
+
   at = try (try @requests.get(request_id)).positions.get(id)
-  (@slots[at] else panic("the index lists only events that are here")).event
+  (@slots[at] else never).event
 }
 
 // Returns none if the request has no events here.
 pub fn Holdings.randomness_of(self, request_id: Str) -> Randomness? {
+  claim result is none or any held in @all() { held.event.request.id == request_id }
+  claim every held in @all() {
+    held.event.request.id != request_id or result == held.event.request.randomness
+  }
+
+  spec request = @requests.get(request_id)
+  prove if request is some(found) { found.positions.has(found.positions.key_at(0)) }
   @requests.get(request_id)?.randomness
 }
 
-pub fn Holdings.highest_need(self) -> Size? { @queue.peek()?.need }
+pub fn Holdings.highest_need(self) -> Size? {
+  claim every held in @all() { result is some(need) and held.need <= need }
+  claim result is none or any held in @all() { result == held.need }
 
-// The event's id has to be new to its request, and its random integer the same as the others'.
+  @queue.peek()?.need
+}
+
 pub fn Holdings.add(edit self, take held: Held<T>) {
+  proved require @size + held.event.size <= Int.max_value()
+  proved require every other in @all() { can_join(held.event, other.event) }
+
+  claim identical(@all(), (old self).all() + [old held])
+
   at = @slots.size
   fresh = HeldRequest { randomness: held.event.request.randomness }
   @requests.get_or_insert(held.event.request.id, fresh).positions[held.event.id] = at
@@ -54,27 +89,157 @@ pub fn Holdings.add(edit self, take held: Held<T>) {
 
 // Drops the events that need more than this share.
 pub fn Holdings.drop_above(edit self, share: Size) {
-  while @highest_need() is some(need) and need > share { @drop_neediest() }
+  claim identical(@all(), within((old self).all(), share))
+
+  while @highest_need() is some(need) and need > share {
+    invariant identical(within(@all(), share), within((old self).all(), share))
+
+    @drop_neediest()
+  }
 
   // By now as many events have gone as are left, so this adds a constant to the cost of each.
   if @slots.size > 2 * @queue.size { @close_gaps() }
 }
 
 fn Holdings.drop_neediest(edit self) {
+  claim every share: Int {
+    if (old self).highest_need() is some(need) and need > share {
+      identical(within(@all(), share), within((old self).all(), share))
+    }
+  }
+
   next = @queue.pop(needs_more) else return
-  held = @slots[next.at].take() else panic("the queue lists only events that are here")
+  proof popped_once((old @queue).items(), @queue.items(), next, @slots)
+  held = @slots[next.at].take() else never
+  proof one_gap_more(old @slots, @slots, next.at, held)
   event = held.event
   @size -= event.size
 
-  edit request = @requests.get(event.request.id) else panic("the index lists every event")
+  edit request = @requests.get(event.request.id) else never
   request.positions.swap_remove(event.id)
   if request.positions.is_empty() { @requests.swap_remove(event.request.id) }
 }
 
 // Beginning again also frees the room that the maps and the queue had grown to.
 fn Holdings.close_gaps(edit self) {
+  claim identical(@all(), (old self).all())
+
   before = replace(edit self, Holdings.new())
-  for slot in take before.slots {
+  for at, slot in take before.slots {
+    invariant identical(@all(), present((old @slots)[..at]))
+
     if take slot is some(held) { @add(held) }
+  }
+}
+
+// The rest is for claims, and isn't built into a program.
+
+// What's here, in order of arrival.
+pub spec fn Holdings.all(self) -> [Held<T>] { present(@slots) }
+
+spec fn present<T: Owned>(slots: [Held<T>?]) -> [Held<T>] { slots.filter_map(slot => slot) }
+
+pub spec fn size_of<T: Owned>(all: [Held<T>]) -> Int { all.sum(held => held.event.size) }
+
+pub spec fn within<T: Owned>(all: [Held<T>], share: Int) -> [Held<T>] {
+  all.filter(held => held.need <= share)
+}
+
+pub spec fn has_ids<T: Owned>(event: Event<T>, request_id: Str, id: EventId) -> Bool {
+  event.request.id == request_id and event.id == id
+}
+
+// If they're in one request, they have the same random integer and different ids.
+pub spec fn can_join<T: Owned>(event: Event<T>, other: Event<T>) -> Bool {
+  event.request.id != other.request.id
+    or (event.request.randomness == other.request.randomness and event.id != other.id)
+}
+
+pub spec fn all_can_join<T: Owned>(events: [Event<T>]) -> Bool {
+  every at, event in events {
+    every earlier in events[..at] { can_join(event, earlier) }
+  }
+}
+
+// The queue lists each event once, and nothing else.
+spec fn is_queue_of<T: Owned>(queue: [Queued], slots: [Held<T>?]) -> Bool {
+  (every queued in queue {
+    queued.at < slots.size
+      and slots[queued.at] is some(held)
+      and held.need == queued.need
+      and queue.count_of(queued) == 1
+  })
+    and every at, slot in slots {
+      if slot is not none {
+        any queued in queue { queued.at == at }
+      }
+    }
+}
+
+// The index has the position and random integer of each event, and nothing else.
+spec fn is_index_of<T: Owned>(requests: Map<Text, HeldRequest>, slots: [Held<T>?]) -> Bool {
+  (every request_id, request in requests {
+    request.positions.size > 0 and every id, at in request.positions {
+      at < slots.size and slots[at] is some(held) and has_ids(held.event, request_id, id)
+    }
+  })
+    and every at, slot in slots {
+      if slot is some(held) {
+        requests.get(held.event.request.id) is some(request)
+          and request.randomness == held.event.request.randomness
+          and request.positions.get(held.event.id) == at
+      }
+    }
+}
+
+proof fn one_gap_more<T: Owned>(before: [Held<T>?], after: [Held<T>?], at: Int, gone: Held<T>) {
+  require 0 <= at < before.size and identical(before[at], some(gone))
+  require after.size == before.size and after[at] is none
+  require every other in 0..before.size { other == at or identical(after[other], before[other]) }
+
+  claim size_of(present(after)) == size_of(present(before)) - gone.event.size
+  claim every share: Int {
+    gone.need <= share or identical(within(present(after), share), within(present(before), share))
+  }
+
+  spec earlier = before[..at]
+  spec later = before[at + 1..]
+  prove identical(before, earlier + [before[at]] + later)
+  prove identical(after, earlier + [after[at]] + later)
+  prove identical(present(before), present(earlier) + [gone] + present(later))
+  prove identical(present(after), present(earlier) + present(later))
+}
+
+proof fn popped_once<T: Owned>(before: [Queued], after: [Queued], next: Queued, slots: [Held<T>?]) {
+  require is_queue_of(before, slots) and is_permutation(after + [next], before)
+
+  claim before.has(next)
+  claim every queued in after {
+    before.has(queued) and queued.at != next.at and after.count_of(queued) == 1
+  }
+
+  claim every queued in before { queued == next or after.has(queued) }
+
+  prove every queued in after { after.count_of(queued) > 0 and before.count_of(queued) > 0 }
+}
+
+pub proof fn held_can_join<T: Owned>(holdings: Holdings<T>) {
+  claim all_can_join(holdings.all().map(held => held.event))
+
+  present_can_join(holdings, holdings.slots.size)
+}
+
+proof fn present_can_join<T: Owned>(holdings: Holdings<T>, count: Int) {
+  require 0 <= count <= holdings.slots.size
+
+  decreases count
+
+  claim all_can_join(present(holdings.slots[..count]).map(held => held.event))
+
+  if count > 0 {
+    present_can_join(holdings, count - 1)
+    if holdings.slots[count - 1] is some(last) {
+      prove every held in present(holdings.slots[..count - 1]) { can_join(last.event, held.event) }
+    }
   }
 }

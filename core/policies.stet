@@ -40,6 +40,9 @@ pub fn Policy.then(self, next: Policy) -> Policy {
 
 // Whether the two give every kind the same threshold, whichever kinds they list.
 pub fn Policy.is_equivalent(self, other: Policy) -> Bool {
+  claim result
+    == (@others == other.others and every kind: Text { @threshold(kind) == other.threshold(kind) })
+
   @others == other.others
     and @kinds.all((kind, threshold) => other.threshold(kind) == threshold)
     and other.kinds.all((kind, threshold) => @threshold(kind) == threshold)

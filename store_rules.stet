@@ -1,0 +1,172 @@
+// The terms and lemmas that the claims in stores.stet use. None of this is built into a program.
+
+part of tracesample
+
+pub spec fn Store.began_with(self) -> Policy { @starting_policy }
+
+// The held events, as they arrived.
+pub spec fn Store.arrivals(self) -> [Event<T>] { arrivals_of(@held.all()) }
+
+spec fn arrivals_of<T: Owned>(all: [Held<T>]) -> [Event<T>] { all.map(one => one.event) }
+
+spec fn passes_at<T: Owned>(event: Event<T>, policy: Policy, share: Int) -> Bool {
+  event.request.randomness >= cutoff_at_share(policy.threshold(event.kind), share)
+}
+
+spec fn passing_at<T: Owned>(events: [Event<T>], policy: Policy, share: Int) -> [Event<T>] {
+  events.filter(event => passes_at(event, policy, share))
+}
+
+// The event passes the current policy.
+pub spec fn Store.admits(self, event: Event<T>) -> Bool {
+  passes_at(event, @starting_policy, @share)
+}
+
+spec fn has_its_need<T: Owned>(one: Held<T>, policy: Policy) -> Bool {
+  one.need > 0
+    and every share in 0..=1 << 56 { passes_at(one.event, policy, share) == (one.need <= share) }
+}
+
+// The share is the largest at which these events fit, and the store holds those that pass at it.
+pub spec fn Store.stands_for(self, events: [Event<T>]) -> Bool {
+  is_largest_fit(events, @starting_policy, @budget, @share)
+    and identical(@arrivals(), passing_at(events, @starting_policy, @share))
+}
+
+// They're equal in all but their payloads, once both have passed this cutoff.
+spec fn is_copy<T: Owned>(other: Event<T>, event: Event<T>, cutoff: Int) -> Bool {
+  other.request == event.request
+    and other.id == event.id
+    and other.ancestors == event.ancestors
+    and other.kind == event.kind
+    and other.size == event.size
+    and max(other.threshold.cutoff, cutoff) == max(event.threshold.cutoff, cutoff)
+}
+
+pub spec fn Store.has_copy_of(self, event: Event<T>) -> Bool {
+  cutoff = cutoff_at_share(@starting_policy.threshold(event.kind), @share)
+  any one in @held.all() { is_copy(one.event, event, cutoff) }
+}
+
+pub spec fn Store.clashes_with(self, event: Event<T>) -> Bool { has_clash(@held, event) }
+
+spec fn has_clash<T: Owned>(held: Holdings<T>, event: Event<T>) -> Bool {
+  (any one in held.all() { not can_join(event, one.event) }) or is_own_ancestor(held, event)
+}
+
+// The event has joined those that were held. The share has fallen only if they wouldn't have fitted
+// at the next one up, and those that pass at it are left.
+pub spec fn has_taken<T: Owned>(before: Store<T>, event: Event<T>, after: Store<T>) -> Bool {
+  joined = before.arrivals() + [event]
+  policy = before.starting_policy
+  after.budget == before.budget
+    and identical(after.starting_policy, policy)
+    and after.share <= before.share
+    and identical(after.arrivals(), passing_at(joined, policy, after.share))
+    and (after.share == before.share
+      or size_at_share(joined, policy, after.share + 1) > before.budget)
+}
+
+proof fn lower_share<T: Owned>(all: [Held<T>], share: Int, highest: Int) {
+  require highest <= share and every one in within(all, share) { one.need <= highest }
+
+  claim identical(within(all, highest), within(all, share))
+  claim identical(within(within(all, share), highest - 1), within(all, highest - 1))
+}
+
+pub spec fn Store.has_policy(self, policy: Policy) -> Bool {
+  is_lowered_by(policy, @starting_policy, @share)
+}
+
+// The held events, as the current policy leaves them.
+pub spec fn Store.shown(self) -> [Event<T>] {
+  @arrivals().map(event => at_share(event, @starting_policy, @share))
+}
+
+spec fn at_share<T: Owned>(event: Event<T>, policy: Policy, share: Share) -> Event<T> {
+  event.after(Threshold { cutoff: cutoff_at_share(policy.threshold(event.kind), share) })
+}
+
+proof fn shown_are_survivors<T: Owned>(store: Store<T>, policy: Policy) {
+  require store.has_policy(policy)
+
+  claim identical(survivors(store.arrivals(), policy), store.shown())
+  claim store.shown().sum(event => event.size) == size_of(store.held.all())
+
+  thinning_keeps_sizes(store.held.all(), store.starting_policy, store.share)
+}
+
+proof fn thinning_keeps_sizes<T: Owned>(all: [Held<T>], policy: Policy, share: Share) {
+  claim arrivals_of(all).map(event => at_share(event, policy, share)).sum(event => event.size)
+    == size_of(all)
+}
+
+proof fn needs_decide<T: Owned>(all: [Held<T>], policy: Policy, share: Share) {
+  require every one in all { has_its_need(one, policy) }
+
+  claim identical(arrivals_of(within(all, share)), passing_at(arrivals_of(all), policy, share))
+  claim size_of(within(all, share)) == size_at_share(arrivals_of(all), policy, share)
+}
+
+// An event that fails at one share fails at every lower one.
+proof fn lower_passes_fewer<T: Owned>(events: [Event<T>], policy: Policy, low: Share, high: Share) {
+  require low <= high
+
+  claim identical(
+    passing_at(passing_at(events, policy, high), policy, low),
+    passing_at(events, policy, low),
+  )
+  claim size_at_share(passing_at(events, policy, high), policy, low)
+    == size_at_share(events, policy, low)
+  claim size_at_share(events, policy, low) <= size_at_share(events, policy, high)
+
+  prove every event in events {
+    not passes_at(event, policy, low) or passes_at(event, policy, high)
+  }
+}
+
+pub proof fn one_more_counted<T: Owned>(
+  before: Store<T>,
+  counted: [Event<T>],
+  event: Event<T>,
+  after: Store<T>,
+) {
+  require before.stands_for(counted) and has_taken(before, event, after)
+
+  claim after.stands_for(counted + [event])
+
+  spec policy = before.starting_policy
+  spec more = counted + [event]
+  lower_passes_fewer(counted, policy, after.share, before.share)
+  needs_decide(after.held.all(), policy, after.share)
+  prove identical(after.arrivals(), passing_at(more, policy, after.share))
+  prove size_at_share(more, policy, after.share) <= after.budget by {
+    lower_passes_fewer(more, policy, after.share, after.share)
+  }
+
+  prove every larger in after.share + 1..=1 << 56 {
+    size_at_share(more, policy, larger) > after.budget
+  } by {
+    if after.share < before.share {
+      lower_passes_fewer(counted, policy, after.share + 1, before.share)
+      lower_passes_fewer(more, policy, after.share + 1, larger)
+    }
+  }
+}
+
+pub proof fn same_as_the_batch<T: Owned>(
+  store: Store<T>,
+  counted: [Event<T>],
+  current: Policy,
+  lowered: Policy,
+) {
+  require store.stands_for(counted) and store.has_policy(current)
+  require any share in 0..=thresholds.outcomes {
+    is_lowered_by(lowered, store.began_with(), share)
+      and is_largest_fit(counted, store.began_with(), store.budget, share)
+  }
+
+  claim current == lowered and identical(store.shown(), survivors(counted, lowered))
+
+  prove store.has_policy(lowered)
+}
