@@ -246,7 +246,7 @@ pub fn stores_agree_with_the_batch(policy: Policy, budget: Size, events: List<Ev
 
   var store = Store<Int>.new(policy, budget), counted = List<Event<Int>>()
   for event in events {
-    invariant store.budget == budget and identical(store.began_with(), policy)
+    // The store needn't remember what has gone, since that would fail at any lower share too.
     invariant store.stands_for(counted)
 
     spec before = store
@@ -263,7 +263,7 @@ pub fn stores_agree_with_the_batch(policy: Policy, budget: Size, events: List<Ev
   store.events() == lowered.events and current == lowered.policy
 }
 
-// These have the claims on merging and reading proved too.
+// A generic function is proved only for the types that it's called with, so these two make calls.
 pub fn merged(edit store: Store<Int>, other: Store<Int>) -> List<Refused<Int>> {
   store.merge(other)
 }

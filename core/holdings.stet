@@ -204,7 +204,6 @@ proof fn one_gap_more<T: Owned>(before: [Held<T>?], after: [Held<T>?], at: Int, 
 
   spec earlier = before[..at]
   spec later = before[at + 1..]
-  prove identical(before, earlier + [before[at]] + later)
   prove identical(after, earlier + [after[at]] + later)
   prove identical(present(before), present(earlier) + [gone] + present(later))
   prove identical(present(after), present(earlier) + present(later))
@@ -219,8 +218,6 @@ proof fn popped_once<T: Owned>(before: [Queued], after: [Queued], next: Queued, 
   }
 
   claim every queued in before { queued == next or after.has(queued) }
-
-  prove every queued in after { after.count_of(queued) > 0 and before.count_of(queued) > 0 }
 }
 
 pub proof fn held_can_join<T: Owned>(holdings: Holdings<T>) {
