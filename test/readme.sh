@@ -1,0 +1,22 @@
+#!/bin/sh
+# Runs each program in README.md. Both estimate 10,000 requests, with a standard error of under 400,
+# so one that's 3,000 out isn't bad luck.
+set -eu
+mkdir -p tmp/readme
+trap 'rm -r tmp/readme' EXIT
+
+awk '
+  /^```stet/ { file = "tmp/readme/example" ++count ".stet"; next }
+  /^```/ { file = "" }
+  file { sub("local/tracesample", "tracesample"); print > file }
+' README.md
+
+for number in 1 2; do
+  printed=$(stet run "tmp/readme/example$number.stet")
+  estimate=${printed#about }
+  estimate=${estimate% requests ran a query}
+  if ! { [ "$estimate" -gt 7000 ] && [ "$estimate" -lt 13000 ]; }; then
+    echo "Example $number should estimate about 10000, but printed: $printed"
+    exit 1
+  fi
+done
