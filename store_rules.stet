@@ -2,6 +2,13 @@
 
 part of tracesample
 
+// It's true of a store that's new or has been read, and every method keeps it so.
+pub spec fn Store.is_valid(self) -> Bool {
+  @held.is_valid()
+    and @held.size <= @budget
+    and every one in @held.all() { one.need <= @share and has_its_need(one, @starting_policy) }
+}
+
 pub spec fn Store.began_with(self) -> Policy { @starting_policy }
 
 // The held events, as they arrived.
@@ -23,13 +30,13 @@ pub spec fn Store.admits(self, event: Event<T>) -> Bool {
 }
 
 spec fn has_its_need<T: Owned>(one: Held<T>, policy: Policy) -> Bool {
-  one.need > 0
-    and every share in 0..=1 << 56 { passes_at(one.event, policy, share) == (one.need <= share) }
+  every share in 0..=1 << 56 { passes_at(one.event, policy, share) == (one.need <= share) }
 }
 
 // The share is the largest at which these events fit, and the store holds those that pass at it.
 pub spec fn Store.stands_for(self, events: [Event<T>]) -> Bool {
-  is_largest_fit(events, @starting_policy, @budget, @share)
+  @is_valid()
+    and is_largest_fit(events, @starting_policy, @budget, @share)
     and identical(@arrivals(), passing_at(events, @starting_policy, @share))
 }
 
@@ -69,12 +76,27 @@ pub spec fn has_taken<T: Owned>(before: Store<T>, event: Event<T>, after: Store<
       or size_at_share(joined, policy, after.share + 1) > before.budget)
 }
 
+// What's left is what needs no more than the lowered share. That has fallen no further than it
+// must.
+spec fn is_lowered_for<T: Owned>(
+  given: Holdings<T>,
+  left: Holdings<T>,
+  share: Int,
+  lowered: Int,
+  budget: Int,
+) -> Bool {
+  left.is_valid()
+    and lowered <= share
+    and identical(left.all(), within(given.all(), lowered))
+    and (lowered == share or size_of(within(given.all(), lowered + 1)) > budget)
+}
+
 // Nothing goes until the share is below the highest need.
 proof fn lower_share<T: Owned>(all: [Held<T>], share: Int, highest: Int) {
-  require highest <= share and every one in within(all, share) { one.need <= highest }
-
-  claim identical(within(all, highest), within(all, share))
-  claim identical(within(within(all, share), highest - 1), within(all, highest - 1))
+  claim if highest <= share and (every one in within(all, share) { one.need <= highest }) {
+    identical(within(all, highest), within(all, share))
+      and identical(within(within(all, share), highest - 1), within(all, highest - 1))
+  }
 }
 
 pub spec fn Store.has_policy(self, policy: Policy) -> Bool {
@@ -93,7 +115,10 @@ spec fn at_share<T: Owned>(event: Event<T>, policy: Policy, share: Share) -> Eve
 proof fn shown_are_survivors<T: Owned>(store: Store<T>, policy: Policy) {
   require store.has_policy(policy)
 
-  claim identical(survivors(store.arrivals(), policy), store.shown())
+  claim if store.is_valid() {
+    identical(survivors(store.arrivals(), policy), store.shown())
+  }
+
   claim store.shown().sum(event => event.size) == size_of(store.held.all())
 
   thinning_keeps_sizes(store.held.all(), store.starting_policy, store.share)
@@ -106,10 +131,10 @@ proof fn thinning_keeps_sizes<T: Owned>(all: [Held<T>], policy: Policy, share: S
 
 // Choosing events by their needs is the same as choosing them by the lowered policy.
 proof fn needs_decide<T: Owned>(all: [Held<T>], policy: Policy, share: Share) {
-  require every one in all { has_its_need(one, policy) }
-
-  claim identical(arrivals_of(within(all, share)), passing_at(arrivals_of(all), policy, share))
-  claim size_of(within(all, share)) == size_at_share(arrivals_of(all), policy, share)
+  claim if (every one in all { has_its_need(one, policy) }) {
+    identical(arrivals_of(within(all, share)), passing_at(arrivals_of(all), policy, share))
+      and size_of(within(all, share)) == size_at_share(arrivals_of(all), policy, share)
+  }
 }
 
 // An event that fails at one share fails at every lower one.
@@ -136,7 +161,7 @@ pub proof fn one_more_counted<T: Owned>(
   event: Event<T>,
   after: Store<T>,
 ) {
-  require before.stands_for(counted) and has_taken(before, event, after)
+  require before.stands_for(counted) and after.is_valid() and has_taken(before, event, after)
 
   claim after.stands_for(counted + [event])
 

@@ -13,8 +13,9 @@ pub type Store<T: Owned> {
   // share would have to visit them all.
   held: Holdings<T>,
 }
-  claim @held.size <= @budget
-  claim every one in @held.all() { one.need <= @share and has_its_need(one, @starting_policy) }
+  claim every pub method {
+    if (old self).is_valid() { @is_valid() }
+  }
 
 pub type Outcome<T: Owned> = kept | dropped | repeat | refused(Refused<T>)
 
@@ -32,13 +33,13 @@ DifferentPolicies is Shown {
 
 pub fn Store.new(take policy: Policy, budget: Size) -> Store<T> {
   claim result.budget == budget and identical(result.began_with(), old policy)
-  claim result.stands_for([])
+  claim result.is_valid() and result.stands_for([])
 
   Store { starting_policy: policy, budget, share: thresholds.outcomes, held: Holdings.new() }
 }
 
 // The total of the events' sizes.
-pub fn Store.size(self) -> Size { @held.size }
+pub fn Store.size(self) -> Int { @held.size }
 
 // The starting policy, with its rates lowered in proportion as far as the budget has called for.
 pub fn Store.policy(self) -> Policy {
@@ -50,11 +51,14 @@ pub fn Store.policy(self) -> Policy {
 // Returns copies of the events, in order of arrival, as a stage with the current policy would leave
 // them. So their weights rise as the store fills.
 pub fn Store.events<T: Owned + Copy>(self) -> List<Event<T>> {
-  claim identical(result, @shown())
+  claim if @is_valid() { identical(result, @shown()) }
 
-  // However the store was made, they fit, and no request has an id twice or two random integers.
-  claim result.sum(event => event.size) == @size() and @size() <= @budget
-  claim all_can_join(result)
+  // They fit, and no request has an id twice or two random integers.
+  claim if @is_valid() {
+    result.sum(event => event.size) == @size() and @size() <= @budget
+  }
+
+  claim if @is_valid() { all_can_join(result) }
 
   policy = @policy()
   proof shown_are_survivors(self, policy)
@@ -67,22 +71,27 @@ pub fn Store.events<T: Owned + Copy>(self) -> List<Event<T>> {
 pub fn Store.offer(edit self, take event: Event<T>) -> Outcome<T> {
   spec before = old self
   claim @budget == before.budget and identical(@starting_policy, before.starting_policy)
-  claim @share <= before.share
+  claim if before.is_valid() { @share <= before.share }
 
   // The first three outcomes change nothing.
   claim if result is :repeat | :refused(_) or not before.admits(old event) {
     identical(self, before)
   }
 
-  claim (result is :repeat) == (before.admits(old event) and before.has_copy_of(old event))
-  claim (result is :refused(_))
-    == (before.admits(old event)
-      and not before.has_copy_of(old event)
-      and before.clashes_with(old event))
+  claim if before.is_valid() {
+    (result is :repeat) == (before.admits(old event) and before.has_copy_of(old event))
+  }
+
+  claim if before.is_valid() and result is not :repeat {
+    (result is :refused(_)) == (before.admits(old event) and before.clashes_with(old event))
+  }
 
   claim if result is :refused(refused) { identical(refused.event, old event) }
-  claim if result is :kept | :dropped { (result is :kept) == @admits(old event) }
-  claim if result is :kept | :dropped { has_taken(before, old event, self) }
+  claim if before.is_valid() and result is :kept | :dropped {
+    (result is :kept) == @admits(old event)
+  }
+
+  claim if before.is_valid() and result is :kept | :dropped { has_taken(before, old event, self) }
 
   threshold = @starting_policy.threshold(event.kind)
   need = least_share(threshold, event.request.randomness) else return :dropped
@@ -110,7 +119,7 @@ pub fn Store.merge<T: Owned + Copy>(edit self, other: Store<T>) -> List<Refused<
 
   claim if fails { identical(self, old self) }
   claim if succeeds { @budget == min(old @budget, other.budget) }
-  claim if succeeds { @share <= min(old @share, other.share) }
+  claim if succeeds and (old self).is_valid() { @share <= min(old @share, other.share) }
 
   if not @starting_policy.is_equivalent(other.starting_policy) { fail DifferentPolicies {} }
 
@@ -119,7 +128,8 @@ pub fn Store.merge<T: Owned + Copy>(edit self, other: Store<T>) -> List<Refused<
 
   var refusals = List<Refused<T>>()
   for event in take other.events() {
-    invariant @budget == min(old @budget, other.budget) and @share <= min(old @share, other.share)
+    invariant @budget == min(old @budget, other.budget)
+    invariant if (old self).is_valid() { @is_valid() and @share <= min(old @share, other.share) }
 
     if take @offer(event) is :refused(refused) { refusals.push(refused) }
   }
@@ -153,9 +163,13 @@ pub Store<T: Owned + Copy> is StandIn {
 
   // Good events are all kept, and leave the share as it was.
   fn from_stand_in(take saved: SavedStore<T>) -> Store<T>? {
+    claim if result is some(store) { store.is_valid() }
+
     SavedStore { starting_policy, budget, share, events } = take saved
     var store = Store<T> { starting_policy, budget, share, held: Holdings.new() }
     for event in take events {
+      invariant store.is_valid()
+
       if store.offer(event) is not :kept or store.share != share { return none }
     }
 
@@ -166,21 +180,16 @@ pub Store<T: Owned + Copy> is StandIn {
 // Lowers the share just far enough that the events fit, and drops those that then fail. Returns the
 // new share.
 fn fit<T: Owned>(edit held: Holdings<T>, share: Share, budget: Size) -> Share {
-  proved require every one in held.all() { one.need > 0 }
-
-  spec given = (old held).all()
-  claim result <= share and held.size <= budget
-  claim identical(held.all(), within(given, result))
-  claim result == share or size_of(within(given, result + 1)) > budget
+  claim if (old held).is_valid() { is_lowered_for(old held, held, share, result, budget) }
+  claim held.size <= budget
 
   var lowered = share
   held.drop_above(lowered)
   while held.size > budget {
-    invariant lowered <= share and identical(held.all(), within(given, lowered))
-    invariant lowered == share or size_of(within(given, lowered + 1)) > budget
+    invariant if (old held).is_valid() { is_lowered_for(old held, held, share, lowered, budget) }
 
-    highest = held.highest_need() else never
-    proof lower_share(given, lowered, highest)
+    highest = held.highest_need() else panic("only events take room")
+    proof lower_share((old held).all(), lowered, highest)
     lowered = highest - 1
     held.drop_above(lowered)
   }
@@ -190,7 +199,9 @@ fn fit<T: Owned>(edit held: Holdings<T>, share: Share, budget: Size) -> Share {
 
 // Whether the event equals a held one in all but its payload, once both have passed the threshold.
 fn is_held<T: Owned>(held: Holdings<T>, event: Event<T>, threshold: Threshold) -> Bool {
-  claim result == any one in held.all() { is_copy(one.event, event, threshold.cutoff) }
+  claim if held.is_valid() {
+    result == any one in held.all() { is_copy(one.event, event, threshold.cutoff) }
+  }
 
   other = held.find(event.request.id, event.id) else return false
   Heading { ..heading_of(other), threshold: other.threshold.stricter(threshold) }
@@ -200,7 +211,7 @@ fn is_held<T: Owned>(held: Holdings<T>, event: Event<T>, threshold: Threshold) -
 // What `rebuild` would say of the request's held events followed by this one. The held ones agree
 // with each other, so this needn't look at them all, as `layout_of` would.
 fn conflict_with<T: Owned>(held: Holdings<T>, event: Event<T>) -> ConflictReason? {
-  claim (result is not none) == has_clash(held, event)
+  claim if held.is_valid() { (result is not none) == has_clash(held, event) }
 
   if held.randomness_of(event.request.id) is some(shared) and shared != event.request.randomness {
     return :mixed_randomness

@@ -4,10 +4,13 @@
 must only panic explicitly
 
 import ./event_records { Event, EventId }
-import ./thresholds { Randomness }
+import ./thresholds { Randomness, outcomes }
 
-// An event as it arrived, and the least share at which it survives.
-pub data Held<T: Owned> { event: Event<T>, need: Size }
+// The least share at which an event survives. None survives at a share of 0.
+pub type Need = Int where 1 <= it <= outcomes
+
+// An event as it arrived.
+pub data Held<T: Owned> { event: Event<T>, need: Need }
 
 pub type Holdings<T: Owned> {
   // An event that goes leaves a gap, so that the others keep their positions.
@@ -18,17 +21,19 @@ pub type Holdings<T: Owned> {
   // The total of the events' sizes.
   pub readonly size: Int = 0,
 }
-  claim @size == size_of(present(@slots))
-  claim is_heap(@queue.items(), needs_more) and is_queue_of(@queue.items(), @slots)
-  claim is_index_of(@requests, @slots)
+  // If `is_valid` were a claim on the type, each program that uses a store would have to prove it
+  // again for its own payloads, and parts of `rebuild` too, which fails if they hold a float.
+  claim every method except [add] {
+    if (old self).is_valid() { @is_valid() }
+  }
 
 data HeldRequest { randomness: Randomness, positions: Map<EventId, Size> = Map() }
-data Queued { need: Size, at: Size }
+data Queued { need: Need, at: Size }
 
 fn needs_more(a: Queued, b: Queued) -> Bool { a.need > b.need }
 
 pub fn Holdings.new() -> Holdings<T> {
-  claim result.all().is_empty()
+  claim result.is_valid() and result.all().is_empty()
 
   Holdings {}
 }
@@ -40,59 +45,74 @@ pub fn Holdings.events<T: Owned + Copy>(self) -> List<Event<T>> {
 }
 
 pub fn Holdings.find(self, request_id: Str, id: EventId) -> read Event<T>? {
-  claim if result is some(event) {
+  claim if @is_valid() and result is some(event) {
     has_ids(event, request_id, id) and any held in @all() { identical(held.event, event) }
   }
 
   claim every held in @all() {
-    if has_ids(held.event, request_id, id) {
+    if @is_valid() and has_ids(held.event, request_id, id) {
       result is some(event) and identical(held.event, event)
     }
   }
 
   at = try (try @requests.get(request_id)).positions.get(id)
-  (@slots[at] else never).event
+  slot = @slots.get(at) else panic("the index lists only slots that are here")
+  (slot else panic("the index lists no gaps")).event
 }
 
 // Returns none if the request has no events here.
 pub fn Holdings.randomness_of(self, request_id: Str) -> Randomness? {
-  claim result is none or any held in @all() { held.event.request.id == request_id }
+  claim if @is_valid() and result is not none {
+    any held in @all() { held.event.request.id == request_id }
+  }
+
   claim every held in @all() {
-    held.event.request.id != request_id or result == held.event.request.randomness
+    if @is_valid() and held.event.request.id == request_id {
+      result == held.event.request.randomness
+    }
   }
 
   spec request = @requests.get(request_id)
-  prove if request is some(found) { found.positions.has(found.positions.key_at(0)) }
+  prove if @is_valid() and request is some(found) { found.positions.has(found.positions.key_at(0)) }
   @requests.get(request_id)?.randomness
 }
 
-pub fn Holdings.highest_need(self) -> Size? {
-  claim every held in @all() { result is some(need) and held.need <= need }
-  claim result is none or any held in @all() { result == held.need }
+pub fn Holdings.highest_need(self) -> Need? {
+  claim if @is_valid() {
+    every held in @all() { result is some(need) and held.need <= need }
+  }
+
+  claim if @is_valid() and result is some(need) {
+    any held in @all() { held.need == need }
+  }
 
   @queue.peek()?.need
 }
 
+// The event's id has to be new to its request, and its random integer the same as the others'.
 pub fn Holdings.add(edit self, take held: Held<T>) {
-  proved require @size + held.event.size <= Int.max_value()
-  proved require every other in @all() { can_join(held.event, other.event) }
-
   claim identical(@all(), (old self).all() + [old held])
+  claim if (old self).has_room_for(old held.event) { @is_valid() }
 
+  proof index_has_room(self, held.event)
   at = @slots.size
   fresh = HeldRequest { randomness: held.event.request.randomness }
   @requests.get_or_insert(held.event.request.id, fresh).positions[held.event.id] = at
   @queue.push(Queued { need: held.need, at }, needs_more)
-  @size += held.event.size
+  @size = @size.checked_add(held.event.size) else panic("a store is over by one event at most")
   @slots.push(held)
 }
 
 // Drops the events that need more than this share.
 pub fn Holdings.drop_above(edit self, share: Size) {
-  claim identical(@all(), within((old self).all(), share))
+  claim if (old self).is_valid() { identical(@all(), within((old self).all(), share)) }
 
   while @highest_need() is some(need) and need > share {
-    invariant identical(within(@all(), share), within((old self).all(), share))
+    invariant if (old self).is_valid() {
+      @is_valid() and identical(within(@all(), share), within((old self).all(), share))
+    }
+
+    decreases @queue.size
 
     @drop_neediest()
   }
@@ -102,20 +122,22 @@ pub fn Holdings.drop_above(edit self, share: Size) {
 }
 
 fn Holdings.drop_neediest(edit self) {
+  claim @queue.size == max(old @queue.size - 1, 0)
   claim every share: Int {
-    if (old self).highest_need() is some(need) and need > share {
+    if (old self).is_valid() and (old self).highest_need() is some(need) and need > share {
       identical(within(@all(), share), within((old self).all(), share))
     }
   }
 
   next = @queue.pop(needs_more) else return
   proof popped_once((old @queue).items(), @queue.items(), next, @slots)
-  held = @slots[next.at].take() else never
+  edit slot = @slots.get(next.at) else panic("the queue lists only slots that are here")
+  held = slot.take() else panic("the queue lists no gaps")
   proof one_gap_more(old @slots, @slots, next.at, held)
   event = held.event
-  @size -= event.size
+  @size = @size.checked_sub(event.size) else panic("the total includes every event")
 
-  edit request = @requests.get(event.request.id) else never
+  edit request = @requests.get(event.request.id) else panic("the index lists every event")
   request.positions.swap_remove(event.id)
   if request.positions.is_empty() { @requests.swap_remove(event.request.id) }
 }
@@ -127,12 +149,25 @@ fn Holdings.close_gaps(edit self) {
   before = replace(edit self, Holdings.new())
   for at, slot in take before.slots {
     invariant identical(@all(), present((old @slots)[..at]))
+    invariant if (old self).is_valid() { @is_valid() }
 
     if take slot is some(held) { @add(held) }
   }
 }
 
 // The rest is for claims, and isn't built into a program.
+
+// The total, the queue and the index all agree with the slots.
+pub spec fn Holdings.is_valid(self) -> Bool {
+  @size == size_of(present(@slots))
+    and is_heap(@queue.items(), needs_more)
+    and is_queue_of(@queue.items(), @slots)
+    and is_index_of(@requests, @slots)
+}
+
+pub spec fn Holdings.has_room_for(self, event: Event<T>) -> Bool {
+  @is_valid() and every held in @all() { can_join(event, held.event) }
+}
 
 // What's here, in order of arrival.
 pub spec fn Holdings.all(self) -> [Held<T>] { present(@slots) }
@@ -210,24 +245,25 @@ proof fn one_gap_more<T: Owned>(before: [Held<T>?], after: [Held<T>?], at: Int, 
 }
 
 proof fn popped_once<T: Owned>(before: [Queued], after: [Queued], next: Queued, slots: [Held<T>?]) {
-  require is_queue_of(before, slots) and is_permutation(after + [next], before)
+  require is_permutation(after + [next], before)
 
   claim before.has(next)
-  claim every queued in after {
-    before.has(queued) and queued.at != next.at and after.count_of(queued) == 1
-  }
-
   claim every queued in before { queued == next or after.has(queued) }
+  claim if is_queue_of(before, slots) {
+    every queued in after {
+      before.has(queued) and queued.at != next.at and after.count_of(queued) == 1
+    }
+  }
 }
 
 pub proof fn held_can_join<T: Owned>(holdings: Holdings<T>) {
-  claim all_can_join(holdings.all().map(held => held.event))
+  claim if holdings.is_valid() { all_can_join(holdings.all().map(held => held.event)) }
 
-  present_can_join(holdings, holdings.slots.size)
+  if holdings.is_valid() { present_can_join(holdings, holdings.slots.size) }
 }
 
 proof fn present_can_join<T: Owned>(holdings: Holdings<T>, count: Int) {
-  require 0 <= count <= holdings.slots.size
+  require holdings.is_valid(), 0 <= count <= holdings.slots.size
 
   decreases count
 
@@ -238,5 +274,18 @@ proof fn present_can_join<T: Owned>(holdings: Holdings<T>, count: Int) {
     if holdings.slots[count - 1] is some(last) {
       prove every held in present(holdings.slots[..count - 1]) { can_join(last.event, held.event) }
     }
+  }
+}
+
+proof fn index_has_room<T: Owned>(holdings: Holdings<T>, event: Event<T>) {
+  claim if holdings.has_room_for(event)
+      and holdings.requests.get(event.request.id) is some(request) {
+    request.randomness == event.request.randomness and not request.positions.has(event.id)
+  }
+
+  // The request has at least one event, which has its random integer.
+  if holdings.has_room_for(event) and holdings.requests.get(event.request.id) is some(request) {
+    prove holdings.slots[request.positions.value_at(0)] is some(first)
+      and can_join(event, first.event)
   }
 }

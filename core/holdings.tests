@@ -1,6 +1,6 @@
 import ./event_records { Request }
 
-fn held_of(request: Int, id: Int, need: Size, size: Size = 1) -> Held<Int> {
+fn held_of(request: Int, id: Int, need: Need, size: Size = 1) -> Held<Int> {
   event =
     Event.new(Request { id: "{request}", randomness: request }, u64(id), "http", Int(need), size)
   Held { event, need }
@@ -8,15 +8,16 @@ fn held_of(request: Int, id: Int, need: Size, size: Size = 1) -> Held<Int> {
 
 // Few values, so that events often share a request or a need, and ids are used again.
 type Few = Int where 0 <= it < 4
-type Step = add(Few, Few, Few, u8) | drop_above(Few)
+type Share = Int where 0 <= it <= 4
+type Step = add(Few, Few, Few, u8) | drop_above(Share)
 
 test "holdings agree with a plain list" (steps: List<Step>) {
   var holdings = Holdings<Int>.new(), model = List<Held<Int>>()
   for step in steps {
     match step {
       :add(request, id, need, size) => if holdings.find("{request}", u64(id)) is none {
-        holdings.add(held_of(request, id, need, size))
-        model.push(held_of(request, id, need, size))
+        holdings.add(held_of(request, id, need + 1, size))
+        model.push(held_of(request, id, need + 1, size))
       }
       :drop_above(share) => {
         holdings.drop_above(share)
