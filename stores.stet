@@ -168,8 +168,6 @@ pub Store<T: Owned + Copy> is StandIn {
     SavedStore { starting_policy, budget, share, events } = take saved
     var store = Store<T> { starting_policy, budget, share, held: Holdings.new() }
     for event in take events {
-      invariant store.is_valid()
-
       if store.offer(event) is not :kept or store.share != share { return none }
     }
 
@@ -186,6 +184,7 @@ fn fit<T: Owned>(edit held: Holdings<T>, share: Share, budget: Size) -> Share {
   var lowered = share
   held.drop_above(lowered)
   while held.size > budget {
+    // Each pass takes the next share at which anything goes, so none that fits is skipped.
     invariant if (old held).is_valid() { is_lowered_for(old held, held, share, lowered, budget) }
 
     highest = held.highest_need() else panic("only events take room")

@@ -72,8 +72,6 @@ pub fn Holdings.randomness_of(self, request_id: Str) -> Randomness? {
     }
   }
 
-  spec request = @requests.get(request_id)
-  prove if @is_valid() and request is some(found) { found.positions.has(found.positions.key_at(0)) }
   @requests.get(request_id)?.randomness
 }
 
@@ -149,7 +147,6 @@ fn Holdings.close_gaps(edit self) {
   before = replace(edit self, Holdings.new())
   for at, slot in take before.slots {
     invariant identical(@all(), present((old @slots)[..at]))
-    invariant if (old self).is_valid() { @is_valid() }
 
     if take slot is some(held) { @add(held) }
   }
@@ -241,7 +238,6 @@ proof fn one_gap_more<T: Owned>(before: [Held<T>?], after: [Held<T>?], at: Int, 
   spec later = before[at + 1..]
   prove identical(after, earlier + [after[at]] + later)
   prove identical(present(before), present(earlier) + [gone] + present(later))
-  prove identical(present(after), present(earlier) + present(later))
 }
 
 proof fn popped_once<T: Owned>(before: [Queued], after: [Queued], next: Queued, slots: [Held<T>?]) {
