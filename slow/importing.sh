@@ -1,6 +1,7 @@
 #!/bin/sh
 # A program that feeds a store and rebuilds its events passes `stet prove`, even if its payloads hold
 # floats. It wouldn't if the store's rules were claims on its types (see core/holdings.stet).
+# Run it from the top of the package. It can take a minute, since `stet add` proves the package.
 set -eu
 package=$PWD
 project=$(mktemp -d)
