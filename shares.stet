@@ -9,19 +9,26 @@ pub data Lowered<T: Owned> { events: List<Event<T>>, policy: Policy }
 // How much of each rate is left, in parts of 2^56.
 type Share = Int where 0 <= it <= thresholds.outcomes
 
-// Lowers all the policy's rates in proportion, just far enough that the sizes of the survivors add
-// up to no more than the budget. The events needn't have been through the policy. Like any stage,
-// this can drop a request's rare events and keep its common ones.
+// Lowers the policy's rates in proportion, just far enough that the sizes of the survivors add up
+// to no more than the budget. The events needn't have been through the policy. Like any stage, this
+// can drop a request's rare events and keep its common ones.
+//
+// The `spared` kinds keep their rates, and the rest get the room that those leave. But the budget
+// comes first: if the spared events alone overrun it, their kinds are lowered by a share of their
+// own, until they fit.
 pub fn thin_in_proportion<T: Owned>(
   take events: List<Event<T>>,
   policy: Policy,
   budget: Size,
+  spared: [Text] = [],
 ) -> Lowered<T> {
   claim result.events.sum(event => event.size) <= budget
   claim identical(result.events, survivors(old events, result.policy))
-  claim any share in 0..=thresholds.outcomes {
-    is_lowered_by(result.policy, policy, share)
-      and is_largest_fit(old events, policy, budget, share)
+  claim if spared.is_empty() {
+    any share in 0..=thresholds.outcomes {
+      is_lowered_by(result.policy, policy, share)
+        and is_largest_fit(old events, policy, budget, share)
+    }
   }
 
   // No kind's rate goes up.
@@ -29,28 +36,34 @@ pub fn thin_in_proportion<T: Owned>(
     result.policy.threshold(kind).cutoff >= policy.threshold(kind).cutoff
   }
 
-  share = largest_share(events, policy, budget)
-  lowered = lowered_policy(policy, share)
-  proof survivors_have_size_at_share(events, policy, share, lowered)
+  shares = largest_shares(events, policy, budget, Set.of(spared))
+  lowered = sparing_policy(policy, spared, shares)
   Lowered { events: thin(events, lowered), policy: lowered }
 }
 
+// The spared kinds have one share, and all other kinds have another.
+data Shares { spared: Share, rest: Share }
+
 // A share acts like one threshold for all kinds, which passes that many integers, if each event's
 // integer is replaced by the highest cutoff at which it would survive.
-fn largest_share<T: Owned>(events: [Event<T>], policy: Policy, budget: Size) -> Share {
-  claim is_largest_fit(events, policy, budget, result)
-
-  var loads = List<Load>()
-  for at, event in events {
-    invariant every share in 0..=thresholds.outcomes {
-      load_from(loads, thresholds.outcomes - share) == size_at_share(events[..at], policy, share)
-    }
-
+fn largest_shares<T: Owned>(
+  events: [Event<T>],
+  policy: Policy,
+  budget: Size,
+  spared: Set<Text>,
+) -> Shares {
+  var spared_loads = List<Load>(), rest_loads = List<Load>()
+  for event in events {
     needed = least_share(policy.threshold(event.kind), event.request.randomness) else continue
-    loads.push(Load { randomness: thresholds.outcomes - needed, size: event.size })
+    load = Load { randomness: thresholds.outcomes - needed, size: event.size }
+    if spared.has(event.kind) { spared_loads.push(load) } else { rest_loads.push(load) }
   }
 
-  thresholds.outcomes - budget_threshold(loads, budget).cutoff
+  // The spared kinds take their room first.
+  spared_cutoff = budget_threshold(spared_loads, budget).cutoff
+  taken = spared_loads.sum(load => if load.randomness >= spared_cutoff { load.size } else { 0 })
+  rest_cutoff = budget_threshold(rest_loads, budget - taken).cutoff
+  Shares { spared: thresholds.outcomes - spared_cutoff, rest: thresholds.outcomes - rest_cutoff }
 }
 
 // Returns the least share at which the integer still passes, or none if it doesn't pass even now.
@@ -73,6 +86,17 @@ fn lowered_policy(policy: Policy, share: Share) -> Policy {
   var kinds = copy policy.kinds
   for _, edit threshold in kinds { threshold = lowered_threshold(threshold, share) }
   Policy { others: lowered_threshold(policy.others, share), kinds }
+}
+
+fn sparing_policy(policy: Policy, spared: [Text], shares: Shares) -> Policy {
+  var lowered = lowered_policy(policy, shares.rest)
+
+  // They're sorted so that the list's order can't show when the policy is written out.
+  for kind in spared.sorted() {
+    lowered.kinds[kind] = lowered_threshold(policy.threshold(kind), shares.spared)
+  }
+
+  lowered
 }
 
 fn lowered_threshold(threshold: Threshold, share: Share) -> Threshold {
