@@ -144,3 +144,68 @@ test "it keeps what a search by whole stages would, at any rates" (
   expect lowered == model(events, policy, budget)
   expect thin_in_proportion(lowered.events, lowered.policy, budget) == lowered
 }
+
+// The spared kinds are listed, at a share of their own.
+fn model_sparing_policy(policy: Policy, spared: [Text], spared_share: Int, share: Int) -> Policy {
+  listed = (policy.kinds.keys() + spared).map(kind => {
+    (
+      kind,
+      model_threshold(policy.threshold(kind), if spared.has(kind) { spared_share } else { share }),
+    )
+  })
+
+  Policy { others: model_threshold(policy.others, share), kinds: Map.of_pairs(listed) }
+}
+
+// The largest share whose policy makes a whole stage fit.
+fn model_share(events: List<Event<Int>>, budget: Size, policy_at: fn(Int) -> Policy) -> Int {
+  var share = 0
+  for bit in reverse 0..=56 {
+    larger = share + (1 << bit)
+    if larger <= all and thin(events, policy_at(larger)).sum(event => event.size) <= budget {
+      share = larger
+    }
+  }
+
+  share
+}
+
+// The spared kinds fall only if dropping everything else isn't enough.
+fn model_sparing(
+  events: List<Event<Int>>,
+  policy: Policy,
+  budget: Size,
+  spared: [Text],
+) -> Lowered<Int> {
+  spared_share =
+    model_share(events, budget, tried => model_sparing_policy(policy, spared, tried, 0))
+  share =
+    model_share(events, budget, tried => model_sparing_policy(policy, spared, spared_share, tried))
+  lowered = model_sparing_policy(policy, spared, spared_share, share)
+  Lowered { events: thin(events, lowered), policy: lowered }
+}
+
+test "it keeps what a search by whole stages would, whichever kinds are spared" (
+  drawn: List<(Randomness, Kind, u8)>,
+  rates: [Threshold; 3],
+  budget: u8,
+  kinds: List<Kind>,
+) {
+  // It doesn't list http.
+  policy = Policy {
+    others: rates[0],
+    kinds: Map.of_pairs([("query", rates[1]), ("error", rates[2])]),
+  }
+
+  events = drawn.map(((from_top, kind, size)) => {
+    Event.new(Request { id: "a", randomness: all - 1 - from_top }, 1, kind.name, 0, size / 4)
+  })
+
+  // A long list would nearly always spare every kind. No event is an audit.
+  for count in 0..=min(kinds.size, 3) {
+    spared = kinds[..count].map(kind => Text(kind.name)) + List<Text>.filled(count % 2, "audit")
+    lowered = thin_in_proportion(events, policy, budget, spared)
+    expect lowered == model_sparing(events, policy, budget, spared)
+    expect thin_in_proportion(lowered.events, lowered.policy, budget, spared) == lowered
+  }
+}
