@@ -144,12 +144,17 @@ pub proof fn budgets_keep_events_consistent(events: List<Event<Int>>, budget: Si
   stages_keep_events_consistent(events, Policy { others: thin_to_budget(events, budget).threshold })
 }
 
-pub proof fn shares_keep_events_consistent(events: List<Event<Int>>, policy: Policy, budget: Size) {
+pub proof fn shares_keep_events_consistent(
+  events: List<Event<Int>>,
+  policy: Policy,
+  budget: Size,
+  spared: [Text],
+) {
   require are_consistent(events)
 
-  claim are_consistent(thin_in_proportion(events, policy, budget).events)
+  claim are_consistent(thin_in_proportion(events, policy, budget, spared).events)
 
-  stages_keep_events_consistent(events, thin_in_proportion(events, policy, budget).policy)
+  stages_keep_events_consistent(events, thin_in_proportion(events, policy, budget, spared).policy)
 }
 
 // Screening counts each event once: as good, as a repeat, or set aside. This law and the next three

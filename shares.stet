@@ -24,6 +24,19 @@ pub fn thin_in_proportion<T: Owned>(
 ) -> Lowered<T> {
   claim result.events.sum(event => event.size) <= budget
   claim identical(result.events, survivors(old events, result.policy))
+  claim any spared_share in 0..=thresholds.outcomes {
+    any share in 0..=thresholds.outcomes {
+      is_lowered_sparing(result.policy, policy, spared, spared_share, share)
+        and are_largest_fits(old events, policy, budget, spared, spared_share, share)
+    }
+  }
+
+  // A spared kind loses nothing, unless dropping every other event wouldn't be enough.
+  claim if size_at_share(of_kinds(old events, spared), policy, 1 << 56) <= budget {
+    every kind in spared { result.policy.threshold(kind) == policy.threshold(kind) }
+  }
+
+  // With no kind spared, one share lowers every threshold.
   claim if spared.is_empty() {
     any share in 0..=thresholds.outcomes {
       is_lowered_by(result.policy, policy, share)
@@ -36,8 +49,9 @@ pub fn thin_in_proportion<T: Owned>(
     result.policy.threshold(kind).cutoff >= policy.threshold(kind).cutoff
   }
 
-  shares = largest_shares(events, policy, budget, Set.of(spared))
+  shares = largest_shares(events, policy, budget, spared)
   lowered = sparing_policy(policy, spared, shares)
+  proof survivors_have_size_at_shares(events, policy, spared, shares, lowered)
   Lowered { events: thin(events, lowered), policy: lowered }
 }
 
@@ -50,19 +64,30 @@ fn largest_shares<T: Owned>(
   events: [Event<T>],
   policy: Policy,
   budget: Size,
-  spared: Set<Text>,
+  spared: [Text],
 ) -> Shares {
+  claim are_largest_fits(events, policy, budget, spared, result.spared, result.rest)
+
+  spared_kinds = Set.of(spared)
   var spared_loads = List<Load>(), rest_loads = List<Load>()
-  for event in events {
+  for at, event in events {
+    invariant are_loads_of(spared_loads, of_kinds(events[..at], spared), policy)
+    invariant are_loads_of(rest_loads, not_of_kinds(events[..at], spared), policy)
+
     needed = least_share(policy.threshold(event.kind), event.request.randomness) else continue
     load = Load { randomness: thresholds.outcomes - needed, size: event.size }
-    if spared.has(event.kind) { spared_loads.push(load) } else { rest_loads.push(load) }
+    if spared_kinds.has(event.kind) { spared_loads.push(load) } else { rest_loads.push(load) }
   }
 
   // The spared kinds take their room first.
   spared_cutoff = budget_threshold(spared_loads, budget).cutoff
+  proof loosest_is_largest(spared_loads, of_kinds(events, spared), policy, budget, spared_cutoff)
   taken = spared_loads.sum(load => if load.randomness >= spared_cutoff { load.size } else { 0 })
-  rest_cutoff = budget_threshold(rest_loads, budget - taken).cutoff
+  room = budget - taken
+
+  spec unsorted = rest_loads
+  rest_cutoff = budget_threshold(rest_loads, room).cutoff
+  proof loosest_is_largest(unsorted, not_of_kinds(events, spared), policy, room, rest_cutoff)
   Shares { spared: thresholds.outcomes - spared_cutoff, rest: thresholds.outcomes - rest_cutoff }
 }
 
@@ -89,10 +114,15 @@ fn lowered_policy(policy: Policy, share: Share) -> Policy {
 }
 
 fn sparing_policy(policy: Policy, spared: [Text], shares: Shares) -> Policy {
+  claim is_lowered_sparing(result, policy, spared, shares.spared, shares.rest)
+
   var lowered = lowered_policy(policy, shares.rest)
 
   // They're sorted so that the list's order can't show when the policy is written out.
-  for kind in spared.sorted() {
+  kinds = spared.sorted()
+  for at, kind in kinds {
+    invariant is_lowered_sparing(lowered, policy, kinds[..at], shares.spared, shares.rest)
+
     lowered.kinds[kind] = lowered_threshold(policy.threshold(kind), shares.spared)
   }
 
@@ -121,6 +151,24 @@ pub spec fn is_lowered_by(lowered: Policy, given: Policy, share: Int) -> Bool {
   }
 }
 
+// It lists the given policy's kinds and the spared ones. The spared kinds have their thresholds at
+// the first share, and all the other thresholds are at the second.
+pub spec fn is_lowered_sparing(
+  lowered: Policy,
+  given: Policy,
+  spared: [Text],
+  spared_share: Int,
+  share: Int,
+) -> Bool {
+  lowered.others.cutoff == cutoff_at_share(given.others, share) and every kind: Text {
+    lowered.kinds.has(kind) == (given.kinds.has(kind) or spared.has(kind))
+      and lowered.threshold(kind).cutoff == cutoff_at_share(
+        given.threshold(kind),
+        if spared.has(kind) { spared_share } else { share },
+      )
+  }
+}
+
 // The total size of the events that would survive at this share.
 pub spec fn size_at_share<T: Owned>(events: [Event<T>], policy: Policy, share: Int) -> Int {
   events.sum(event => {
@@ -140,13 +188,61 @@ pub spec fn is_largest_fit<T: Owned>(
     and every larger in share + 1..=1 << 56 { size_at_share(events, policy, larger) > budget }
 }
 
-proof fn survivors_have_size_at_share<T: Owned>(
+// The spared events have the largest share at which they fit the budget alone, and the rest have
+// the largest at which they fit the room that's left.
+pub spec fn are_largest_fits<T: Owned>(
   events: [Event<T>],
   policy: Policy,
+  budget: Int,
+  spared: [Text],
+  spared_share: Int,
   share: Int,
+) -> Bool {
+  room = budget - size_at_share(of_kinds(events, spared), policy, spared_share)
+  is_largest_fit(of_kinds(events, spared), policy, budget, spared_share)
+    and is_largest_fit(not_of_kinds(events, spared), policy, room, share)
+}
+
+pub spec fn of_kinds<T: Owned>(events: [Event<T>], kinds: [Text]) -> [Event<T>] {
+  events.filter(event => kinds.has(event.kind))
+}
+
+pub spec fn not_of_kinds<T: Owned>(events: [Event<T>], kinds: [Text]) -> [Event<T>] {
+  events.filter(event => not kinds.has(event.kind))
+}
+
+// At every share, the loads take as much room as the events.
+spec fn are_loads_of<T: Owned>(loads: [Load], events: [Event<T>], policy: Policy) -> Bool {
+  every share in 0..=thresholds.outcomes {
+    load_from(loads, thresholds.outcomes - share) == size_at_share(events, policy, share)
+  }
+}
+
+// The loosest cutoff at which the loads fit gives the largest share at which their events do.
+proof fn loosest_is_largest<T: Owned>(
+  loads: [Load],
+  events: [Event<T>],
+  policy: Policy,
+  budget: Int,
+  cutoff: Cutoff,
+) {
+  require are_loads_of(loads, events, policy)
+  require load_from(loads, cutoff) <= budget
+  require cutoff == 0 or load_from(loads, cutoff - 1) > budget
+
+  claim is_largest_fit(events, policy, budget, thresholds.outcomes - cutoff)
+}
+
+proof fn survivors_have_size_at_shares<T: Owned>(
+  events: [Event<T>],
+  policy: Policy,
+  spared: [Text],
+  shares: Shares,
   lowered: Policy,
 ) {
-  require is_lowered_by(lowered, policy, share)
+  require is_lowered_sparing(lowered, policy, spared, shares.spared, shares.rest)
 
-  claim survivors(events, lowered).sum(event => event.size) == size_at_share(events, policy, share)
+  claim survivors(events, lowered).sum(event => event.size)
+    == size_at_share(of_kinds(events, spared), policy, shares.spared)
+      + size_at_share(not_of_kinds(events, spared), policy, shares.rest)
 }
