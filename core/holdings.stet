@@ -145,9 +145,7 @@ fn Holdings.close_gaps(edit self) {
   claim identical(@all(), (old self).all())
 
   before = replace(edit self, Holdings.new())
-  for at, slot in take before.slots {
-    invariant identical(@all(), present((old @slots)[..at]))
-
+  for slot in take before.slots {
     if take slot is some(held) { @add(held) }
   }
 }
