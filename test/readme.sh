@@ -1,6 +1,6 @@
 #!/bin/sh
-# Runs each program in README.md. Both estimate 10,000 requests, with a standard error of under 400,
-# so one that's 3,000 out isn't bad luck.
+# Runs each program in README.md. The first two estimate 10,000 requests, with a standard error of
+# under 400, so one that's 3,000 out isn't bad luck.
 set -eu
 mkdir -p tmp/readme
 trap 'rm -r tmp/readme' EXIT
@@ -20,3 +20,9 @@ for number in 1 2; do
     exit 1
   fi
 done
+
+printed=$(stet run tmp/readme/example3.stet)
+if [ "$printed" != "1000 errors and 7500 roots" ]; then
+  echo "Example 3 should keep every error and fill the rest with roots, but printed: $printed"
+  exit 1
+fi
