@@ -82,13 +82,28 @@ fn largest_shares<T: Owned>(
   // The spared kinds take their room first.
   spared_cutoff = budget_threshold(spared_loads, budget).cutoff
   proof loosest_is_largest(spared_loads, of_kinds(events, spared), policy, budget, spared_cutoff)
-  taken = spared_loads.sum(load => if load.randomness >= spared_cutoff { load.size } else { 0 })
-  room = budget - taken
+  room = room_left(spared_loads, spared_cutoff, budget)
 
   spec unsorted = rest_loads
   rest_cutoff = budget_threshold(rest_loads, room).cutoff
   proof loosest_is_largest(unsorted, not_of_kinds(events, spared), policy, room, rest_cutoff)
   Shares { spared: thresholds.outcomes - spared_cutoff, rest: thresholds.outcomes - rest_cutoff }
+}
+
+// Returns what's left of the budget after the loads that pass the cutoff.
+fn room_left(loads: [Load], cutoff: Cutoff, budget: Size) -> Size {
+  proved require load_from(loads, cutoff) <= budget
+
+  claim result == budget - load_from(loads, cutoff)
+
+  var room = budget
+  for at, load in loads {
+    invariant room == budget - load_from(loads[..at], cutoff)
+
+    if load.randomness >= cutoff { room = Size.of(room - load.size) else never }
+  }
+
+  room
 }
 
 // Returns the least share at which the integer still passes, or none if it doesn't pass even now.
