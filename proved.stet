@@ -3,7 +3,7 @@
 import ./tracesample {
   Event, Policy, Randomness, EventId, Request, are_consistent, survivors, thin, thin_to_budget,
   with_full_ancestry, thin_in_proportion, screen, rebuild, SetAside, without_repeats, in_request,
-  outside, ids_of, Store, Refused, one_more_counted, same_as_the_batch,
+  outside, ids_of, Store, Refused, Trace, one_more_counted, same_as_the_batch,
 }
 
 // Within one request, keeping an event at a low rate means keeping all those at higher rates.
@@ -274,3 +274,24 @@ pub fn merged(edit store: Store<Int>, other: Store<Int>) -> List<Refused<Int>> {
 }
 
 pub fn read_back(store: Store<Int>) -> Store<Int>? { Store<Int>.from_stand_in(store.stand_in()) }
+
+// A program proves some of the package's claims again for its own payloads, and can't be released
+// if one fails. A float can be NaN, which isn't `==` to itself, so these calls have every claim
+// proved for such a payload too.
+pub data Timed { name: Text, ms: F64 }
+
+pub fn with_floats(
+  edit store: Store<Timed>,
+  first: Event<Timed>,
+  policy: Policy,
+  budget: Size,
+  spared: [Text],
+) -> List<Trace<Timed>> {
+  var other = Store<Timed>.new(policy, budget)
+  _ = other.offer(first.child(2, "query", first.payload))
+  _ = store.merge(Store<Timed>.from_stand_in(other.stand_in()) else other)
+
+  events = with_full_ancestry(screen(store.events()).events)
+  lowered = thin_in_proportion(events, policy, budget, spared)
+  rebuild(thin_to_budget(lowered.events, budget).events)
+}
