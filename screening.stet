@@ -63,6 +63,7 @@ pub fn screen<T: Owned>(take events: List<Event<T>>) -> Screened<T> {
   }
 
   prove ids_of(set_aside) == ids
+  proof outside_adds_nothing(firsts, ids)
   Screened { events: good, repeats, set_aside }
 }
 

@@ -45,3 +45,10 @@ spec fn is_empty_refusal<T: Owned>(request: SetAside<T>, id: Str, firsts: [Event
     and request.events.is_empty()
     and is_refused(in_request(firsts, id), request.conflict.reason)
 }
+
+// The prover knows this in terms of `==`, which is no use if a payload holds a float.
+proof fn outside_adds_nothing<T: Owned>(events: [Event<T>], request_ids: [Text]) {
+  claim every event in outside(events, request_ids) {
+    not request_ids.has(event.request.id) and any given in events { identical(given, event) }
+  }
+}

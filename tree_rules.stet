@@ -91,6 +91,11 @@ pub spec fn agrees_with<T: Owned>(event: Event<T>, other: Event<T>) -> Bool {
   }
 }
 
+// The prover needs this lemma only if a payload holds a float.
+proof fn request_is_consistent<T: Owned>(events: [Event<T>], request_id: Str) {
+  claim if are_consistent(events) { are_consistent(in_request(events, request_id)) }
+}
+
 spec fn parents_list_fewer<T: Owned>(events: [Event<T>], links: [Link]) -> Bool {
   events.size == links.size and every at, link in links {
     if link.parent is some(parent) {

@@ -79,17 +79,18 @@ pub fn rebuild<T: Owned>(take events: List<Event<T>>) -> List<Trace<T>> fails Co
     invariant every trace in traces { is_trace_of(trace, in_request(old events, trace.request.id)) }
     invariant every trace in traces { is_accepted(in_request(old events, trace.request.id)) }
 
+    proof request_is_consistent(old events, request_id)
     traces.push(trace_of(group) catch reason { fail Conflict { request_id, reason } })
   }
 
   traces
 }
 
+// With `is_one_request` as a `proved require`, each importer would have to prove `rebuild` again.
 fn trace_of<T: Owned>(take events: List<Event<T>>) -> Trace<T> fails ConflictReason {
-  proved require is_one_request(events)
-
-  claim if are_consistent(old events) { succeeds }
-  claim if succeeds { is_trace_of(result, old events) and is_accepted(old events) }
+  claim if is_one_request(old events) and are_consistent(old events) { succeeds }
+  claim if is_one_request(old events) and succeeds { is_trace_of(result, old events) }
+  claim if succeeds { is_accepted(old events) }
   claim if fails reason { is_refused(old events, reason) }
 
   places = layout_of<T>(events.map(event => event))
@@ -304,7 +305,7 @@ fn nodes_at<T: Owned>(places: [Place], take events: List<Event<T>>) -> List<Node
   prove every one in given { waiting.count_of(some(one)) == 0 }
 
   // And they have nothing else.
-  prove every one in events_of(nodes) { given.count_of(one) > 0 and given.has(one) }
+  prove every one in events_of(nodes) { given.count_of(one) > 0 }
   nodes
 }
 

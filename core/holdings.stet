@@ -22,7 +22,7 @@ pub type Holdings<T: Owned> {
   pub readonly size: Int = 0,
 }
   // If `is_valid` were a claim on the type, each program that uses a store would have to prove it
-  // again for its own payloads, and parts of `rebuild` too, which fails if they hold a float.
+  // again for its own payloads, and parts of `rebuild` too.
   claim every method except [add] {
     if (old self).is_valid() { @is_valid() }
   }
