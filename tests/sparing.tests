@@ -119,10 +119,48 @@ test "one spared event that's larger than the budget doesn't take the other kind
   lowered = thin_in_proportion([root(1), huge, root(2)], given(), 70, spared: ["error"])
   expect left(lowered) == "http 1: 1.00, http 2: 1.00"
   expect lowered.policy == policy_passing(all, [("dump", all / 2), ("error", eighth - 1)])
+  expect sparing_errors([root(1), huge, root(2)], 70).events == [root(1), root(2)]
 }
 
 test "spared sizes may have a total that wouldn't fit in an Int" {
   events = List.filled(200, root(2).child(3, "error", 2, size: all)) + [error(1), root(3)]
   expect left(thin_in_proportion(events, given(), all, spared: ["error"]))
     == "error 1: 4.00, http 3: 1.00"
+}
+
+fn sparing_errors(events: List<Event<Int>>, budget: Size) -> Lowered<Int> {
+  thin_in_proportion(events, policy_passing(all, []), budget, spared: ["error"])
+}
+
+fn five_errors() -> List<Event<Int>> { List.filled_by(5, at => error(at + 1)) }
+
+test "spared errors leave a tenth of the budget, rounded down, for the other kinds" {
+  four_errors = "error 1: 1.60, error 2: 1.60, error 3: 1.60, error 4: 1.60"
+  all_errors = "error 1: 1.00, error 2: 1.00, error 3: 1.00, error 4: 1.00, error 5: 1.00"
+  (budget, survivors, others, errors) = each(
+    (100, "http 1: 2.67, http 2: 2.67, {four_errors}", 3 * eighth - 1, 5 * eighth - 1),
+    (
+      110,
+      "http 1: 2.00, http 2: 2.00, http 3: 2.00, {four_errors}",
+      4 * eighth - 1,
+      5 * eighth - 1,
+    ),
+    (111, "http 1: 4.00, {all_errors}", 2 * eighth - 1, all),
+  )
+
+  lowered = sparing_errors(List.filled_by(7, at => root(at + 1)) + five_errors(), budget)
+  expect left(lowered) == survivors
+  expect lowered.policy == policy_passing(others, [("error", errors)])
+  expect thin_in_proportion(lowered.events, lowered.policy, budget, spared: ["error"]) == lowered
+}
+
+test "the reserve is no more than the other kinds could use" {
+  expect sparing_errors(five_errors(), 100).events == five_errors()
+
+  small = Event.new(root(1).request, 1, "http", 1, size: 4)
+  expect sparing_errors(five_errors() + [small], 104).events == five_errors() + [small]
+
+  // This dump fails the given policy.
+  expect thin_in_proportion(five_errors() + [dump(6)], given(), 100, spared: ["error"]).events
+    == five_errors()
 }

@@ -1,0 +1,40 @@
+// Counts 200,000 requests, in the ways that are most likely to lose them.
+
+import random
+import tracesample { Estimate, Event, Policy, Randomness, Request, Threshold, thin_in_proportion }
+
+const requests = 200_000
+
+fn keep_all() -> Policy { Policy { others: Threshold.keep_all() } }
+
+fn roots_by(draw: fn(edit random.Rng) -> Randomness) -> List<Event<Int>> {
+  var rng = random.new(1)
+  List.filled_by(requests, number => {
+    request = Request { id: "{number}", randomness: draw(edit rng) }
+    Event.new(request, 1, "http", number, size: 200)
+  })
+}
+
+fn roots() -> List<Event<Int>> { roots_by((edit rng) => rng.below(1 << 56)) }
+
+fn estimate_of(take events: List<Event<Int>>) -> Estimate {
+  tracesample.estimate_requests_with(tracesample.rebuild(events), ["http"])
+}
+
+// The errors alone would overrun the budget.
+fn during_an_outage() {
+  var events = roots()
+  for number in 0..requests by 200 { events.push(events[number].child(3, "error", 0, size: 500)) }
+
+  left = thin_in_proportion(events, keep_all(), 400_000, spared: ["error"]).events
+  if left.count(event => event.kind == "error") != 720 or left.size != 920 {
+    panic("720 errors and 200 roots should be left")
+  }
+
+  estimate = estimate_of(left)
+  if (estimate.value - F64(requests)).abs() > 4.0 * estimate.standard_error() {
+    panic("the estimate should be within four standard errors of the truth")
+  }
+}
+
+fn main() { during_an_outage() }
