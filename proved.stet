@@ -3,7 +3,8 @@
 import ./tracesample {
   Event, Policy, Randomness, EventId, Request, are_consistent, survivors, thin, thin_to_budget,
   with_full_ancestry, thin_in_proportion, screen, rebuild, SetAside, without_repeats, in_request,
-  outside, ids_of, Store, Refused, Trace, one_more_counted, same_as_the_batch,
+  outside, ids_of, Store, Refused, Trace, one_more_counted, same_as_the_batch, size_at_share,
+  not_of_kinds, cutoff_at_share,
 }
 
 // Within one request, keeping an event at a low rate means keeping all those at higher rates.
@@ -80,6 +81,23 @@ pub proof fn budgets_keep_requests_whole(
 
   spec fitted = thin_to_budget(events, budget)
   claim fitted.events.has(other.after(fitted.threshold))
+}
+
+// However many spared events there are, the other kinds do at least as well as they would by
+// themselves with a tenth of the budget.
+pub proof fn sparing_starves_no_kind(
+  events: List<Event<Int>>,
+  policy: Policy,
+  budget: Size,
+  spared: [Text],
+  kind: Text,
+  share: Size,
+) {
+  require not spared.has(kind)
+  require size_at_share(not_of_kinds(events, spared), policy, share) <= budget / 10
+
+  claim thin_in_proportion(events, policy, budget, spared).policy.threshold(kind).cutoff
+    <= cutoff_at_share(policy.threshold(kind), share)
 }
 
 // Filling in ancestry never changes what an event stands for.
