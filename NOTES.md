@@ -1,6 +1,6 @@
 # Notes
 ## Open questions
-**What should happen when the spared events alone overrun the budget?** The ticket on sparing says that a spared kind keeps its threshold, but rule 7 says that what's kept fits. Both can't hold there, so rule 7 stands: the spared kinds are lowered too, by a share of their own, and no further than they must be. The other kinds get the room that's left, which may be none. The call could instead fail, or spare nothing, if the owner prefers.
+None.
 
 ## Rules that must always hold
 1. An event is kept exactly when its request's random integer passes the threshold for its kind. So within a request, keeping an event at a low rate means keeping all those at higher rates.
@@ -9,7 +9,7 @@
 4. What `thin_to_budget` keeps fits its budget, no request is split by it, and no looser threshold would have fitted.
 5. Every surviving event is in its request's tree once, under its nearest surviving ancestor.
 6. Averaged over the random integers, an estimate is the true count, apart from the bias after a budget, kinds whose rate is 0, requests that were set aside, and events that a store refused.
-7. What `thin_in_proportion` keeps fits its budget, no larger share would have fitted, and no kind's rate goes up, whichever kinds are spared.
+7. What `thin_in_proportion` keeps fits its budget, no larger share would have fitted the room that it was for, and no kind's rate goes up, whichever kinds are spared.
 8. `screen` accounts for each event once: as good, as a repeat, or set aside. The good events always rebuild, and a batch that already rebuilds comes back unchanged.
 9. After every offer, a store's events and current policy are exactly what `thin_in_proportion` gives, with the starting policy and no kind spared, for all the events offered so far that weren't repeats or refused.
 10. A store's events always fit its budget and always rebuild, however it was made.
@@ -23,7 +23,9 @@
 - The caller chooses how a budget is met. `thin_to_budget` applies one threshold to all kinds, and `thin_in_proportion` lowers every kind's rate by one share, apart from the kinds that it's told to spare. `thin_to_budget` and stores spare no kind.
 - The bias after a budget is accepted for as long as README.md states it. Removing it would take a separate threshold for each request, and there would then be none to apply to late events.
 - The share m is a whole number from 0 to 2^56. Each threshold that passes k integers, the one for other kinds included, becomes one that passes k × m / 2^56, rounded down, even to 0.
-- A spared kind keeps the given policy's threshold for it, so long as the spared events that pass fit the budget by themselves. Otherwise the spared kinds all get the largest share at which they do. Either way, the other thresholds get the largest share that fits in the room that's left, even if that's larger than the spared kinds' share.
+- The kinds that aren't spared have a reserve. It's a tenth of the budget, rounded down, or the total size of their events that pass the given policy, if that's less.
+- The spared kinds all get the largest share at which their events fit the budget less the reserve. So they keep the given policy's thresholds if they can, but may be lowered though they'd fit the budget alone.
+- The other thresholds get the largest share that fits in all the room that's then left, even if that's larger than the spared kinds' share. Room that they don't use stays unused.
 - Only the named kinds are spared, and not their ancestors or the rest of their requests. The order of the list makes no difference, nor does naming a kind twice.
 - The policy that comes back lists the given one's kinds, and then any other spared kinds in sorted order, even those that no event has. It doesn't record which were spared, so the next budget has to be given the list again.
 - The events given to `thin_in_proportion` needn't have been through the given policy. It never fails, and may drop part of a request.

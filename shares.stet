@@ -14,8 +14,8 @@ type Share = Int where 0 <= it <= thresholds.outcomes
 // can drop a request's rare events and keep its common ones.
 //
 // The `spared` kinds keep their rates, and the rest get the room that those leave. But the budget
-// comes first: if the spared events alone overrun it, their kinds are lowered by a share of their
-// own, until they fit.
+// comes first, and the other kinds have a reserve of up to a tenth of it. If the spared events
+// overrun what's left, their kinds are lowered by a share of their own, until they fit.
 pub fn thin_in_proportion<T: Owned>(
   take events: List<Event<T>>,
   policy: Policy,
@@ -31,8 +31,9 @@ pub fn thin_in_proportion<T: Owned>(
     }
   }
 
-  // A spared kind loses nothing, unless dropping every other event wouldn't be enough.
-  claim if size_at_share(of_kinds(old events, spared), policy, 1 << 56) <= budget {
+  // A spared kind loses nothing, unless the spared events would eat into the reserve.
+  spec reserve = reserve_of(old events, policy, budget, spared)
+  claim if size_at_share(of_kinds(old events, spared), policy, 1 << 56) <= budget - reserve {
     every kind in spared { result.policy.threshold(kind) == policy.threshold(kind) }
   }
 
@@ -79,15 +80,30 @@ fn largest_shares<T: Owned>(
     if spared_kinds.has(event.kind) { spared_loads.push(load) } else { rest_loads.push(load) }
   }
 
-  // The spared kinds take their room first.
-  spared_cutoff = budget_threshold(spared_loads, budget).cutoff
-  proof loosest_is_largest(spared_loads, of_kinds(events, spared), policy, budget, spared_cutoff)
+  // The spared kinds take their room first, from all but the reserve.
+  limit = less_reserve(budget, rest_loads)
+  spared_cutoff = budget_threshold(spared_loads, limit).cutoff
+  proof loosest_is_largest(spared_loads, of_kinds(events, spared), policy, limit, spared_cutoff)
   room = room_left(spared_loads, spared_cutoff, budget)
 
   spec unsorted = rest_loads
   rest_cutoff = budget_threshold(rest_loads, room).cutoff
   proof loosest_is_largest(unsorted, not_of_kinds(events, spared), policy, room, rest_cutoff)
   Shares { spared: thresholds.outcomes - spared_cutoff, rest: thresholds.outcomes - rest_cutoff }
+}
+
+// Returns the budget less a tenth of it, or less the total of these loads if that's smaller.
+fn less_reserve(budget: Size, loads: [Load]) -> Size {
+  claim result == budget - min(budget / 10, load_from(loads, 0))
+
+  var reserve = 0
+  for at, load in loads {
+    invariant reserve == min(budget / 10, load_from(loads[..at], 0))
+
+    reserve = min(budget / 10, reserve + load.size)
+  }
+
+  budget - reserve
 }
 
 // Returns what's left of the budget after the loads that pass the cutoff.
@@ -203,8 +219,18 @@ pub spec fn is_largest_fit<T: Owned>(
     and every larger in share + 1..=1 << 56 { size_at_share(events, policy, larger) > budget }
 }
 
-// The spared events have the largest share at which they fit the budget alone, and the rest have
-// the largest at which they fit the room that's left.
+// A tenth of the budget, or all that the kinds that aren't spared could use, if that's less.
+pub spec fn reserve_of<T: Owned>(
+  events: [Event<T>],
+  policy: Policy,
+  budget: Int,
+  spared: [Text],
+) -> Int {
+  min(budget / 10, size_at_share(not_of_kinds(events, spared), policy, 1 << 56))
+}
+
+// The spared events have the largest share at which they fit the budget less the reserve, and the
+// rest have the largest at which they fit the room that's left.
 pub spec fn are_largest_fits<T: Owned>(
   events: [Event<T>],
   policy: Policy,
@@ -214,7 +240,8 @@ pub spec fn are_largest_fits<T: Owned>(
   share: Int,
 ) -> Bool {
   room = budget - size_at_share(of_kinds(events, spared), policy, spared_share)
-  is_largest_fit(of_kinds(events, spared), policy, budget, spared_share)
+  reserve = reserve_of(events, policy, budget, spared)
+  is_largest_fit(of_kinds(events, spared), policy, budget - reserve, spared_share)
     and is_largest_fit(not_of_kinds(events, spared), policy, room, share)
 }
 

@@ -170,15 +170,17 @@ fn model_share(events: List<Event<Int>>, budget: Size, policy_at: fn(Int) -> Pol
   share
 }
 
-// The spared kinds fall only if dropping everything else isn't enough.
+// The spared kinds fall only if they don't fit beside the reserve.
 fn model_sparing(
   events: List<Event<Int>>,
   policy: Policy,
   budget: Size,
   spared: [Text],
 ) -> Lowered<Int> {
+  others = thin(events, policy).filter(event => not spared.has(event.kind))
+  reserve = min(budget / 10, others.sum(event => event.size))
   spared_share =
-    model_share(events, budget, tried => model_sparing_policy(policy, spared, tried, 0))
+    model_share(events, budget - reserve, tried => model_sparing_policy(policy, spared, tried, 0))
   share =
     model_share(events, budget, tried => model_sparing_policy(policy, spared, spared_share, tried))
   lowered = model_sparing_policy(policy, spared, spared_share, share)

@@ -95,10 +95,17 @@ test "the policy that comes back does for late events and for the next budget" {
   expect next.policy == policy_passing((1 << 54) - 1, [("dump", eighth - 1), ("error", all)])
 }
 
-test "spared events that fill the budget exactly all stay, and nothing else does" {
-  lowered = thin_in_proportion(batch(), given(), 20, spared: ["error"])
+test "spared events that fill all but the reserve stay, even if nothing else fits in that" {
+  lowered = thin_in_proportion(batch(), given(), 22, spared: ["error"])
   expect left(lowered) == "error 6: 1.00"
   expect lowered.policy == policy_passing(eighth - 1, [("dump", eighth / 2 - 1), ("error", all)])
+}
+
+test "spared events that would fit the budget alone are lowered if they'd eat into the reserve" {
+  lowered = thin_in_proportion(batch(), given(), each(20, 21), spared: ["error"])
+  expect left(lowered) == "http 1: 4.00"
+  expect lowered.policy
+    == policy_passing(2 * eighth - 1, [("dump", eighth - 1), ("error", 6 * eighth - 1)])
 }
 
 test "spared events that overrun the budget are lowered too, and still take their room first" {
