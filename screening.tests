@@ -40,6 +40,36 @@ test "a request that's set aside keeps its repeats, and they aren't counted" {
     == Screened { events: [], repeats: 0, set_aside: [aside(:duplicate_event(1), batch)] }
 }
 
+fn past_one_in(count: Int, take event: Event<Text>) -> Event<Text> {
+  event.thinned(Threshold.one_in(count)) else panic("the event should pass")
+}
+
+fn with_payload(payload: Str) -> Event<Text> { Event.new(request_of("A", 7), 1, "http", payload) }
+
+test "the copy with the loosest threshold stays in its own place, and the first among equals" {
+  (a, b, c) = (past_one_in(4, with_payload("a")), with_payload("b"), with_payload("c"))
+  screened = screen([a, root_of("B"), b, c])
+  expect screened == Screened { events: [root_of("B"), b], repeats: 2, set_aside: [] }
+  expect screened.events[1].weight() == 1.0
+
+  half = past_one_in(2, b)
+  expect screen([half, a]) == Screened { events: [half], repeats: 1, set_aside: [] }
+  expect half.weight() == 2.0
+}
+
+test "a copy with another threshold is still a conflict if it differs in more" {
+  larger = Event.new(request_of("A", 7), 1, "http", "", size: 11)
+  batch: List<Event<Text>> = [past_one_in(2, root_of("A")), past_one_in(4, larger)]
+  expect screen(batch)
+    == Screened { events: [], repeats: 0, set_aside: [aside(:duplicate_event(1), batch)] }
+}
+
+test "a request first appears with its first event, even if that's a repeat" {
+  (a, b) = (root_of("A"), root_of("B"))
+  screened = screen([past_one_in(2, a), b, root_of("B", "query"), a, root_of("A", "query")])
+  expect screened.set_aside.map(request => request.conflict.request_id) == ["A", "B"]
+}
+
 test "a repeat isn't given as the conflict of a request that has another" {
   looped = Event.new(request_of("a", 7), 1, "http", "", ancestors: [1])
   expect screen([looped, looped]).set_aside == [aside(:circular_ancestry, [looped, looped])]

@@ -37,4 +37,21 @@ fn during_an_outage() {
   }
 }
 
-fn main() { during_an_outage() }
+fn after_a_resend() {
+  originals = roots()
+  lowered = thin_in_proportion(originals, keep_all(), 2_000_000)
+  screened = tracesample.screen(lowered.events + originals)
+  if screened.events != originals or screened.repeats != 10_000 or screened.set_aside.size > 0 {
+    panic("the survivors should be repeats of the originals")
+  }
+
+  if estimate_of(screened.events).value != F64(requests) { panic("the count should be exact") }
+  if thin_in_proportion(screened.events, lowered.policy, 2_000_000).events != lowered.events {
+    panic("the next budget should have the same survivors, with the same weights")
+  }
+}
+
+fn main() {
+  during_an_outage()
+  after_a_resend()
+}
