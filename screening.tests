@@ -1,4 +1,5 @@
-import ./samples { from_eighth, request_of }
+import random
+import ./samples { Draw, Stage, from_eighth, policy_of, request_of }
 
 fn root_of(request_id: Str, kind: Str = "http") -> Event<Text> {
   Event.new(request_of(request_id, 7), 1, kind, "")
@@ -164,4 +165,40 @@ test "any batch is screened as a slow model does it, and the good events rebuild
   expect rebuild(screened.events).sum(trace => trace.nodes.size) == screened.events.size
   expect with_full_ancestry(screened.events).size == screened.events.size
   expect screen(screened.events) == Screened { events: screened.events, repeats: 0, set_aside: [] }
+}
+
+// Three requests, each with an event of each kind. An event's payload tells it from the others.
+fn good_events(draws: [Draw; 3]) -> List<Event<Int>> {
+  var events = List<Event<Int>>()
+  for number, draw in draws {
+    root = Event.new(request_of("{number}", draw), 1, "http", 3 * number)
+    query = root.child(2, "query", 3 * number + 1)
+    events += [root, query, query.child(3, "error", 3 * number + 2)]
+  }
+
+  events
+}
+
+test "good events that came by several routes are left as the most generous would leave them" (
+  draws: [Draw; 3],
+  routes: List<Stage>,
+  seed: u64,
+) {
+  originals = good_events(draws)
+  var batch = routes.flat_map(stage => thin(originals, policy_of(stage))), rng = random.new(seed)
+  rng.shuffle(edit batch)
+
+  // An event arrives if it gets through any route, so that's the chance that it has to stand for.
+  generous = Policy {
+    others: from_eighth(routes.map(stage => stage[0]).min() else 8),
+    kinds: Map.of_pairs([
+      ("query", from_eighth(routes.map(stage => stage[1]).min() else 8)),
+      ("error", from_eighth(routes.map(stage => stage[2]).min() else 8)),
+    ]),
+  }
+
+  screened = screen(batch)
+  expect screened.set_aside == []
+  expect screened.events.sorted_by(event => event.payload) == thin(originals, generous)
+  expect screened.repeats == batch.size - screened.events.size
 }
