@@ -33,9 +33,9 @@ None.
 - Once a request doesn't fit in `thin_to_budget`, all those with lower integers go too, even small ones that would have fitted. So one very large request can leave much of the budget unused.
 - `one_in` and `from_rate` refuse a rate above 0 and below 1 in 2^56, rather than round it.
 - One bad request or resent event fails a whole `rebuild` or `with_full_ancestry`. A caller who wants to carry on calls `screen` first, which never fails.
-- In `screen`, a repeat equals an earlier event of the batch in all but its payload, and the first copy stays. So a copy with another threshold isn't a repeat, but a conflict.
+- In `screen`, events that are equal in all but payload and threshold are copies of one event. The copy with the loosest threshold stays, and among equals the first. It's unchanged and keeps its own place, and the others are repeats. Any other difference is a conflict.
 - A request that `rebuild` would refuse even without its repeats is set aside, with the `Conflict` that it alone would then give, and all its events as they came. Its repeats aren't in the count.
-- Good events are unchanged and keep their order, and requests set aside are in order of first appearance.
+- Good events are unchanged and keep their order, and requests set aside are in order of first appearance, which may be as a repeat.
 - The time of `screen` grows with the batch as that of `rebuild` does, however many requests are bad.
 - A request with no events is in no count of requests.
 - Only the events that are there can form a cycle. Lists of ancestors that disagree in another way, such as on the order of missing events, are accepted, and each event is placed by its own list.

@@ -4,7 +4,7 @@ import ./tracesample {
   Event, Policy, Randomness, EventId, Request, are_consistent, survivors, thin, thin_to_budget,
   with_full_ancestry, thin_in_proportion, screen, rebuild, SetAside, without_repeats, in_request,
   outside, ids_of, Store, Refused, Trace, one_more_counted, same_as_the_batch, size_at_share,
-  not_of_kinds, cutoff_at_share,
+  not_of_kinds, cutoff_at_share, staying_before,
 }
 
 // Within one request, keeping an event at a low rate means keeping all those at higher rates.
@@ -232,16 +232,20 @@ pub fn batches_that_rebuild_are_unchanged(events: List<Event<Int>>) -> Bool {
   claim result
 
   _ = rebuild(events) catch _ { return true }
-  proof distinct_events_stay(events)
+  proof distinct_events_stay(events, events.size)
 
   screened = screen(events)
   screened.events == events and screened.repeats == 0 and screened.set_aside.is_empty()
 }
 
-proof fn distinct_events_stay(events: [Event<Int>]) {
-  require events.all_distinct(event => (event.request.id, event.id))
+proof fn distinct_events_stay(events: [Event<Int>], end: Int) {
+  require events.all_distinct(event => (event.request.id, event.id)), 0 <= end <= events.size
 
-  claim without_repeats(events) == events
+  decreases end
+
+  claim staying_before(events, end) == events[..end]
+
+  if end > 0 { distinct_events_stay(events, end - 1) }
 }
 
 // A request is set aside with the conflict that `rebuild` gives for it alone, without its repeats.

@@ -10,13 +10,15 @@ pub data Screened<T: Owned> { events: List<Event<T>>, repeats: Size, set_aside: 
 // came, the repeats included.
 pub data SetAside<T: Owned> { conflict: Conflict, events: List<Event<T>> }
 
-// Drops each event that equals an earlier one in all but its payload, and sets aside the requests
-// that still conflict, in the order that each first appears. The rest keep their order.
+// Events that are equal in all but payload and threshold are copies of one event. This keeps the
+// copy with the loosest threshold, which is there whether or not the stricter ones survived, and
+// the first among equals. It then sets aside the requests that still conflict, in the order that
+// each first appears. The rest keep their order.
 pub fn screen<T: Owned>(take events: List<Event<T>>) -> Screened<T> {
-  spec firsts = without_repeats(old events)
+  spec staying = without_repeats(old events)
 
   // Each event is accounted for once.
-  claim identical(result.events, outside(firsts, ids_of(result.set_aside)))
+  claim identical(result.events, outside(staying, ids_of(result.set_aside)))
   claim result.events.size + result.repeats == outside(old events, ids_of(result.set_aside)).size
   claim ids_of(result.set_aside).all_distinct(id => id)
   claim every request in result.set_aside {
@@ -25,17 +27,17 @@ pub fn screen<T: Owned>(take events: List<Event<T>>) -> Screened<T> {
 
   // A request is set aside only if it's refused without its repeats, and good only if it isn't.
   claim every request in result.set_aside {
-    is_refused(in_request(firsts, request.conflict.request_id), request.conflict.reason)
+    is_refused(in_request(staying, request.conflict.request_id), request.conflict.reason)
   }
 
-  claim every event in result.events { is_accepted(in_request(firsts, event.request.id)) }
+  claim every event in result.events { is_accepted(in_request(staying, event.request.id)) }
 
   is_repeat = find_repeats(events)
   var refused = refused_requests(events, is_repeat), good = List<Event<T>>(), repeats = 0
   spec found = refused
   spec ids = refused.keys()
   for at, event in take events {
-    invariant identical(good, outside(without_repeats((old events)[..at]), ids))
+    invariant identical(good, outside(staying_before(old events, at), ids))
     invariant repeats >= 0 and good.size + repeats == outside((old events)[..at], ids).size
     invariant refused.keys() == ids
     invariant every id, request in refused {
@@ -63,11 +65,11 @@ pub fn screen<T: Owned>(take events: List<Event<T>>) -> Screened<T> {
   }
 
   prove ids_of(set_aside) == ids
-  proof outside_adds_nothing(firsts, ids)
+  proof outside_adds_nothing(staying, ids)
   Screened { events: good, repeats, set_aside }
 }
 
-// All of an event but its payload, whose type may have no `==`.
+// What the copies of an event share, which is all but the payload and the threshold.
 data Heading {
   request_id: Str,
   randomness: Randomness,
@@ -75,7 +77,6 @@ data Heading {
   ancestors: [EventId],
   kind: Str,
   size: Size,
-  threshold: Threshold,
 }
 
 fn heading_of<T: Owned>(event: Event<T>) -> Heading {
@@ -86,7 +87,6 @@ fn heading_of<T: Owned>(event: Event<T>) -> Heading {
     ancestors: event.ancestors,
     kind: event.kind,
     size: event.size,
-    threshold: event.threshold,
   }
 }
 
@@ -94,15 +94,27 @@ fn heading_of<T: Owned>(event: Event<T>) -> Heading {
 fn find_repeats<T: Owned>(events: [Event<T>]) -> List<Bool> {
   claim marks_repeats(result, events)
 
-  var seen = Set<Heading>(), is_repeat = List<Bool>()
+  // For each heading, this has the position of the copy that stays, among those seen so far.
+  var staying = Map<Heading, Size>()
   for at, event in events {
-    invariant marks_repeats(is_repeat, events[..at])
-    invariant every earlier in events[..at] { seen.has(heading_of(earlier)) }
-    invariant every heading in seen {
-      any earlier in events[..at] { heading_of(earlier) == heading }
+    invariant every heading, best in staying { best < at and heading_of(events[best]) == heading }
+    invariant every done in 0..at {
+      staying.get(heading_of(events[done])) is some(best)
+        and (best == done or is_preferred(events, best, done))
     }
 
-    is_repeat.push(not seen.add(heading_of(event)))
+    edit best = staying.get_or_insert(heading_of(event), at)
+    if event.threshold.cutoff < events[best].threshold.cutoff { best = at }
+  }
+
+  var is_repeat = List.filled(events.size, true)
+  for _, best in staying {
+    invariant is_repeat.size == events.size
+    invariant every at, event in events {
+      is_repeat[at] == (_rest.has(heading_of(event)) or staying.get(heading_of(event)) != at)
+    }
+
+    is_repeat[best] = false
   }
 
   is_repeat
@@ -113,27 +125,29 @@ fn refused_requests<T: Owned>(events: [Event<T>], is_repeat: [Bool]) -> Map<Text
   proved require is_repeat.size == events.size
   proved require marks_repeats(is_repeat, events)
 
-  spec firsts = without_repeats(events)
-  claim every id, request in result { is_empty_refusal(request, id, firsts) }
-  claim every event in firsts {
-    result.has(event.request.id) or is_accepted(in_request(firsts, event.request.id))
+  spec staying = without_repeats(events)
+  claim every id, request in result { is_empty_refusal(request, id, staying) }
+  claim every event in staying {
+    result.has(event.request.id) or is_accepted(in_request(staying, event.request.id))
   }
 
   var groups = Map<Str, List<read Event<T>>>()
   for at, event in events {
-    invariant every done in without_repeats(events[..at]) { groups.has(done.request.id) }
+    invariant every done in staying_before(events, at) { groups.has(done.request.id) }
     invariant every request_id, group in groups {
-      group.size > 0 and identical(group, in_request(without_repeats(events[..at]), request_id))
+      identical(group, in_request(staying_before(events, at), request_id))
     }
 
-    if not is_repeat[at] { groups.get_or_insert(event.request.id, []).push(event) }
+    // A request takes its place in the order even if its first event is a repeat.
+    edit group = groups.get_or_insert(event.request.id, [])
+    if not is_repeat[at] { group.push(event) }
   }
 
   var refused = Map<Text, SetAside<T>>()
   for request_id, group in groups {
-    invariant every id, request in refused { is_empty_refusal(request, id, firsts) }
+    invariant every id, request in refused { is_empty_refusal(request, id, staying) }
     invariant every id, _ in groups {
-      _rest.has(id) or refused.has(id) or is_accepted(in_request(firsts, id))
+      _rest.has(id) or refused.has(id) or is_accepted(in_request(staying, id))
     }
 
     _ = layout_of<T>(group) catch reason {

@@ -36,7 +36,7 @@ test "each bad request is set aside with its own conflict, in order of first app
 
 test "a request that's set aside keeps its repeats, and they aren't counted" {
   g = root_of("G")
-  batch: List<Event<Text>> = [g, g, try g.thinned(Threshold.one_in(2))]
+  batch: List<Event<Text>> = [g, g, try g.thinned(Threshold.one_in(2)), root_of("G", "query")]
   expect screen(batch)
     == Screened { events: [], repeats: 0, set_aside: [aside(:duplicate_event(1), batch)] }
 }
@@ -76,7 +76,7 @@ test "a repeat isn't given as the conflict of a request that has another" {
   expect screen([looped, looped]).set_aside == [aside(:circular_ancestry, [looped, looped])]
 }
 
-test "an event that differs in more than its payload isn't a repeat" {
+test "an event that differs in more than its payload and threshold isn't a repeat" {
   request = request_of("a", 7)
   first = Event.new(request, 1, "http", "", ancestors: [8, 9])
   (second, reason): (Event<Text>, ConflictReason?) = each(
@@ -86,7 +86,6 @@ test "an event that differs in more than its payload isn't a repeat" {
     (Event.new(request, 1, "http", "", ancestors: [7, 9]), :duplicate_event(1)),
     (Event.new(request, 1, "query", "", ancestors: [8, 9]), :duplicate_event(1)),
     (Event.new(request, 1, "http", "", size: 2, ancestors: [8, 9]), :duplicate_event(1)),
-    (try first.thinned(from_eighth(1)), :duplicate_event(1)),
   )
 
   screened = screen([first, second])
@@ -126,31 +125,35 @@ fn batch_of(sent: [Sent]) -> List<Event<Int>> {
       },
     )
 
-    event.thinned(from_eighth(if flaw % 16 == 10 { 1 } else { 0 })) else panic("it passes")
+    event.thinned(from_eighth(flaw % 3)) else panic("it passes")
   })
 }
 
-fn blanked(take event: Event<Int>) -> Event<Int> {
-  event.payload = 0
-  event
+fn blanked(event: Event<Int>) -> Event<Int> {
+  Event.new(event.request, event.id, event.kind, 0, event.size, event.ancestors)
+}
+
+fn stays(event: Event<Int>, batch: [Event<Int>]) -> Bool {
+  copies = batch.filter(other => blanked(other) == blanked(event))
+  copies.min_by(one => (one.threshold.cutoff, one.payload)) == event
 }
 
 // Compares every pair of events, and gives each request to `rebuild` alone.
 fn model(batch: [Event<Int>]) -> Screened<Int> {
-  firsts = batch.filter(event => not batch[..event.payload].map(blanked).has(blanked(event)))
+  staying = batch.filter(event => stays(event, batch))
   var request_ids = List<Text>(), set_aside = List<SetAside<Int>>()
   for event in batch { request_ids.push_unique(event.request.id) }
 
   for id in request_ids {
-    _ = rebuild(firsts.filter(event => event.request.id == id)) catch conflict {
+    _ = rebuild(staying.filter(event => event.request.id == id)) catch conflict {
       set_aside.push(SetAside { conflict, events: batch.filter(event => event.request.id == id) })
     }
   }
 
   rest = batch.filter(event => not set_aside.any(request => request.events.has(event)))
   Screened {
-    events: rest.filter(event => firsts.has(event)),
-    repeats: rest.count(event => not firsts.has(event)),
+    events: rest.filter(event => staying.has(event)),
+    repeats: rest.count(event => not staying.has(event)),
     set_aside,
   }
 }

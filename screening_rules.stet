@@ -2,27 +2,44 @@
 
 part of tracesample
 
-// The event equals one of these, in all but its payload.
-pub spec fn repeats_any<T: Owned>(event: Event<T>, earlier: [Event<T>]) -> Bool {
-  any other in earlier {
-    other.request == event.request
-      and other.id == event.id
-      and other.ancestors == event.ancestors
-      and other.kind == event.kind
-      and other.size == event.size
-      and other.threshold == event.threshold
+// They're equal in all but their payloads and thresholds.
+pub spec fn are_copies<T: Owned>(event: Event<T>, other: Event<T>) -> Bool {
+  other.request == event.request
+    and other.id == event.id
+    and other.ancestors == event.ancestors
+    and other.kind == event.kind
+    and other.size == event.size
+}
+
+// The event at `at` has a looser threshold than the one at `other`, or the same and comes first.
+pub spec fn is_preferred<T: Owned>(events: [Event<T>], at: Int, other: Int) -> Bool {
+  event = events.get(at) else return false
+  rival = events.get(other) else return false
+  event.threshold.cutoff < rival.threshold.cutoff
+    or (event.threshold == rival.threshold and at < other)
+}
+
+pub spec fn is_repeat_at<T: Owned>(events: [Event<T>], at: Int) -> Bool {
+  0 <= at < events.size and any other in 0..events.size {
+    are_copies(events[other], events[at]) and is_preferred(events, other, at)
   }
 }
 
 pub spec fn without_repeats<T: Owned>(events: [Event<T>]) -> [Event<T>] {
-  claim result.size <= events.size
+  staying_before(events, events.size)
+}
 
-  last = events.last() else return []
-  earlier = events[..events.size - 1]
-  if repeats_any(last, earlier) {
-    without_repeats(earlier)
+// The events before this position that aren't repeats, of an earlier event or a later one.
+pub spec fn staying_before<T: Owned>(events: [Event<T>], end: Int) -> [Event<T>] {
+  decreases end
+
+  claim result.size <= max(end, 0)
+
+  if not 0 < end <= events.size { return [] }
+  if is_repeat_at(events, end - 1) {
+    staying_before(events, end - 1)
   } else {
-    without_repeats(earlier) + [last]
+    staying_before(events, end - 1) + [events[end - 1]]
   }
 }
 
@@ -37,13 +54,13 @@ pub spec fn outside<T: Owned>(events: [Event<T>], request_ids: [Text]) -> [Event
 
 spec fn marks_repeats<T: Owned>(is_repeat: [Bool], events: [Event<T>]) -> Bool {
   is_repeat.size == events.size
-    and every at, event in events { is_repeat[at] == repeats_any(event, events[..at]) }
+    and every at in 0..events.size { is_repeat[at] == is_repeat_at(events, at) }
 }
 
-spec fn is_empty_refusal<T: Owned>(request: SetAside<T>, id: Str, firsts: [Event<T>]) -> Bool {
+spec fn is_empty_refusal<T: Owned>(request: SetAside<T>, id: Str, staying: [Event<T>]) -> Bool {
   request.conflict.request_id == id
     and request.events.is_empty()
-    and is_refused(in_request(firsts, id), request.conflict.reason)
+    and is_refused(in_request(staying, id), request.conflict.reason)
 }
 
 // The prover knows this in terms of `==`, which is no use if a payload holds a float.

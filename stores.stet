@@ -203,8 +203,8 @@ fn is_held<T: Owned>(held: Holdings<T>, event: Event<T>, threshold: Threshold) -
   }
 
   other = held.find(event.request.id, event.id) else return false
-  Heading { ..heading_of(other), threshold: other.threshold.stricter(threshold) }
-    == Heading { ..heading_of(event), threshold: event.threshold.stricter(threshold) }
+  heading_of(other) == heading_of(event)
+    and other.threshold.stricter(threshold) == event.threshold.stricter(threshold)
 }
 
 // What `rebuild` would say of the request's held events followed by this one. The held ones agree
