@@ -30,7 +30,7 @@ fn main() {
     panic("every error should stay, and the roots should fill the room that's left")
   }
 
-  if counts(thinned_to(300_000)) != (0, 300_000) {
-    panic("errors that overrun the budget should be cut until they fit")
+  if counts(thinned_to(300_000)) != (30_000, 270_000) {
+    panic("errors that overrun the budget should be cut until they fit beside the reserve")
   }
 }
