@@ -51,7 +51,27 @@ fn after_a_resend() {
   }
 }
 
+// README.md warns of this. The sample has the usual size, and the estimate looks sure of itself.
+fn with_narrow_integers(width: Int, expected: F64, standard_error: F64) {
+  narrow = roots_by((edit rng) => rng.below(1 << width))
+  if tracesample.thin(narrow, Policy { others: Threshold.from_rate(0.875) }).size > 0 {
+    panic("nothing should pass a rate of 7 in 8")
+  }
+
+  left = thin_in_proportion(narrow, keep_all(), 2_000_000).events
+  estimate = estimate_of(left)
+  if left.size != 10_000 or (estimate.value - expected).abs() > 10.0 {
+    panic("10,000 roots should be left, and stand for hardly more than themselves")
+  }
+
+  if (estimate.standard_error() / standard_error - 1.0).abs() > 0.25 {
+    panic("the standard error should be as small as README.md says")
+  }
+}
+
 fn main() {
   during_an_outage()
   after_a_resend()
+  with_narrow_integers(32, expected: 10_000.0, standard_error: 0.02)
+  with_narrow_integers(53, expected: 11_348.0, standard_error: 39.0)
 }

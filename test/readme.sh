@@ -26,3 +26,13 @@ if [ "$printed" != "1000 errors and 7500 roots" ]; then
   echo "Example 3 should keep every error and fill the rest with roots, but printed: $printed"
   exit 1
 fi
+
+# Each estimate of 200,000 has a standard error of 2,000, so one that's 5% out is five of those.
+printed=$(stet run tmp/readme/example4.stet)
+for width in 32 53 64; do
+  estimate=$(echo "$printed" | sed -n "s/^$width bits: about \([0-9]*\) requests$/\1/p")
+  if ! { [ "$estimate" -ge 190000 ] && [ "$estimate" -le 210000 ]; }; then
+    echo "Example 4 should estimate about 200000 from $width bits, but printed: $printed"
+    exit 1
+  fi
+done
