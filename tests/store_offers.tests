@@ -1,5 +1,6 @@
 // Offering events to a store, as a user of the package would.
 
+import random
 import tracesample {
   Conflict, ConflictReason, Event, EventId, Outcome, Policy, Randomness, Refused, Request, Store,
   Threshold,
@@ -161,4 +162,37 @@ test "a store finds just the cycles that rebuild does" {
       }
     }
   }
+}
+
+// One request's events, which come in any order and list any number of their last ancestors. One in
+// `rarity` also lists an id at random. Now and then a kind is pushed out, which frees its ids.
+fn large_request(seed: u64, rarity: Int) -> List<Event<Int>> {
+  var rng = random.new(seed), paths: List<List<EventId>> = [[]]
+  for id in 1..60 {
+    parent = max(0, id - 1 - rng.below(3))
+    paths.push(paths[parent] + [u64(parent)])
+  }
+
+  cap = 1 + rng.below(6)
+  List.filled_by(150, at => {
+    id = rng.below(paths.size)
+    var listed = copy paths[id].last_items(1 + rng.below(cap))
+    if rng.below(rarity) == 0 {
+      listed.insert(rng.below(listed.size + 1), u64(rng.below(64)))
+    }
+
+    (kind, size) = match at {
+      60 => ("rare", 1000)
+      100 => ("dump", 1000)
+      else => (["rare", "rare", "dump", "http"][rng.below(4)], 1)
+    }
+
+    Event<Int>.new(request(1), u64(if size > 1 { at + 100 } else { id }), kind, at, size, listed)
+  })
+}
+
+test "it does in a large request too, as its events come and go" (seed: u64) {
+  var policy = starting()
+  policy.kinds["rare"] = Threshold.one_in(4)
+  expect_like_model(policy, 100, large_request(seed, rarity: each(2, 10, 50)))
 }
