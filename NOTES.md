@@ -44,7 +44,8 @@ None.
 - An offer's outcome is the first that applies: dropped if it fails the current policy, a repeat, refused, and otherwise kept or dropped as the share falls just far enough. The first three change nothing.
 - In a store, a repeat equals a held event in all but its payload once both have been through the current policy. So a copy with another threshold is a conflict only while the current policy is looser than one of the two.
 - A refused event comes back as it was offered, with the `Conflict` that `rebuild` would give for its request's held events followed by it. Those stay.
-- A store remembers nothing of events that are gone, and its memory follows what it holds. Averaged over a stream, an offer's time grows at most with the logarithm of the number held, for trees of ordinary depth, however wide.
+- A store remembers nothing of events that are gone that could change an outcome, and its memory follows what it holds. Averaged over a stream, an offer's time grows at most with the logarithm of the number held, for trees of ordinary depth, however wide.
+- However deep a request is, the time to offer it, merge it or read it back grows about in step with its events and their lists, whether parents come first or children do. If each list is just its event's last ancestors, however many, that's so in any order.
 - Stores merge if their starting policies give every kind the same threshold, whichever kinds they list. The result lists the first's. Otherwise both are unchanged.
 - A merge begins as the first store, with the smaller budget and the lower share, lowered further if it must be. It's then offered the second's events in order, as that store would show them, and those refused come back in that form.
 - A saved store has its starting policy, budget, share and events, and behaves as the original once it's read. Reading refuses one whose events overrun its budget, fail its current policy or wouldn't rebuild, as with an event that's there twice.

@@ -221,8 +221,10 @@ fn conflict_with<T: Owned>(held: Holdings<T>, event: Event<T>) -> ConflictReason
 }
 
 // Whether the event lists itself, directly or through held events. The search only goes upward, so
-// a tree's width costs nothing.
+// a tree's width costs nothing, and a large request seldom needs it.
 fn is_own_ancestor<T: Owned>(held: Holdings<T>, event: Event<T>) -> Bool {
+  if held.rule_out_cycle(event) { return false }
+
   var seen = Set<EventId>(), waiting: List<[EventId]> = [event.ancestors]
   while waiting.pop() is some(listed) {
     for at, id in listed {

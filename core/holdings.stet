@@ -3,11 +3,15 @@
 
 must only panic explicitly
 
+import ./depths { Depths }
 import ./event_records { Event, EventId }
 import ./thresholds { Randomness, outcomes }
 
 // The least share at which an event survives. None survives at a share of 0.
 pub type Need = Int where 1 <= it <= outcomes
+
+// A request with no more events than this is quick to search for a cycle, and needs no `Depths`.
+const few_events = 64
 
 // An event as it arrived.
 pub data Held<T: Owned> { event: Event<T>, need: Need }
@@ -18,12 +22,15 @@ pub type Holdings<T: Owned> {
   requests: Map<Text, HeldRequest> = Map(),
   queue: Heap<Queued> = Heap(),
 
+  // If a request is here, all its held events have been added to its entry.
+  depths: Map<Text, Depths> = Map(),
+
   // The total of the events' sizes.
   pub readonly size: Int = 0,
 }
   // If `is_valid` were a claim on the type, each program that uses a store would have to prove it
   // again for its own payloads, and parts of `rebuild` too.
-  claim every method except [add] {
+  claim every method except [add, place] {
     if (old self).is_valid() { @is_valid() }
   }
 
@@ -87,8 +94,39 @@ pub fn Holdings.highest_need(self) -> Need? {
   @queue.peek()?.need
 }
 
+// If this is true, the event would be on no cycle with those that are here. Otherwise it may be.
+pub fn Holdings.rule_out_cycle(self, event: Event<T>) -> Bool {
+  @depths.get(event.request.id) is some(known) and known.rule_out_cycle(event.id, event.ancestors)
+}
+
 // The event's id has to be new to its request, and its random integer the same as the others'.
 pub fn Holdings.add(edit self, take held: Held<T>) {
+  claim identical(@all(), (old self).all() + [old held])
+  claim if (old self).has_room_for(old held.event) { @is_valid() }
+
+  @add_depths(held.event)
+  @place(held)
+}
+
+fn Holdings.add_depths(edit self, event: Event<T>) {
+  claim identical(self, Holdings { ..old self, depths: @depths })
+
+  if edit @depths.get(event.request.id) is some(known) {
+    known.add(event.id, event.ancestors)
+  } else if @requests.get(event.request.id) is some(request)
+      and request.positions.size >= few_events {
+    var fresh = Depths.new()
+    for id, _ in request.positions {
+      earlier = @find(event.request.id, id) else panic("the index finds what it lists")
+      fresh.add(id, earlier.ancestors)
+    }
+
+    fresh.add(event.id, event.ancestors)
+    @depths[event.request.id] = fresh
+  }
+}
+
+fn Holdings.place(edit self, take held: Held<T>) {
   claim identical(@all(), (old self).all() + [old held])
   claim if (old self).has_room_for(old held.event) { @is_valid() }
 
@@ -138,6 +176,12 @@ fn Holdings.drop_neediest(edit self) {
   edit request = @requests.get(event.request.id) else panic("the index lists every event")
   request.positions.swap_remove(event.id)
   if request.positions.is_empty() { @requests.swap_remove(event.request.id) }
+
+  // The request's next event makes them anew, which costs less than adding those that went did.
+  if edit @depths.get(event.request.id) is some(known) {
+    known.remove(event.ancestors)
+    if known.are_mostly_removed() { @depths.swap_remove(event.request.id) }
+  }
 }
 
 // Beginning again also frees the room that the maps and the queue had grown to.
@@ -145,8 +189,13 @@ fn Holdings.close_gaps(edit self) {
   claim identical(@all(), (old self).all())
 
   before = replace(edit self, Holdings.new())
+
+  // These hold no positions, and making them again would cost as much as all the events' lists.
+  @depths = take before.depths
+  @depths.shrink_to_fit()
+
   for slot in take before.slots {
-    if take slot is some(held) { @add(held) }
+    if take slot is some(held) { @place(held) }
   }
 }
 

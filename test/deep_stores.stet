@@ -111,4 +111,9 @@ fn main() {
   try_job("a chain with full lists", job(depth: 3000, cap: 3000, size: 3000))
   try_job("a tree with mixed caps", branching(cap: 20))
   beside_others(job(depth: 3000, cap: 3000, size: 3000))
+
+  // Lists that leave out the ancestors in the middle are only sure to be quick in these two orders.
+  patchy = List.filled_by(count, at => event_of(at + 2, [0, u64(at + 1)]))
+  try_order("the root and the parent, parents first", patchy)
+  try_order("the root and the parent, children first", patchy.reversed())
 }

@@ -164,35 +164,47 @@ test "a store finds just the cycles that rebuild does" {
   }
 }
 
+fn step(id: Int, parent: Int) -> Event<Int> {
+  Event.new(request(1), u64(id), "http", 0, ancestors: [u64(parent)])
+}
+
+test "an event that would close a chain is refused, at every length" {
+  var store = store_of(1000, [])
+  for last in 2..300 {
+    expect store.offer(step(last, parent: last - 1)) == :kept
+    expect_refused(edit store, step(1, parent: last), :circular_ancestry)
+  }
+}
+
 // One request's events, which come in any order and list any number of their last ancestors. One in
 // `rarity` also lists an id at random. Now and then a kind is pushed out, which frees its ids.
 fn large_request(seed: u64, rarity: Int) -> List<Event<Int>> {
   var rng = random.new(seed), paths: List<List<EventId>> = [[]]
-  for id in 1..60 {
+  for id in 1..200 {
     parent = max(0, id - 1 - rng.below(3))
     paths.push(paths[parent] + [u64(parent)])
   }
 
   cap = 1 + rng.below(6)
-  List.filled_by(150, at => {
+  List.filled_by(450, at => {
     id = rng.below(paths.size)
     var listed = copy paths[id].last_items(1 + rng.below(cap))
     if rng.below(rarity) == 0 {
-      listed.insert(rng.below(listed.size + 1), u64(rng.below(64)))
+      listed.insert(rng.below(listed.size + 1), u64(rng.below(210)))
     }
 
     (kind, size) = match at {
-      60 => ("rare", 1000)
-      100 => ("dump", 1000)
+      250 => ("rare", 1000)
+      380 => ("dump", 1000)
       else => (["rare", "rare", "dump", "http"][rng.below(4)], 1)
     }
 
-    Event<Int>.new(request(1), u64(if size > 1 { at + 100 } else { id }), kind, at, size, listed)
+    Event<Int>.new(request(1), u64(if size > 1 { at + 1000 } else { id }), kind, at, size, listed)
   })
 }
 
 test "it does in a large request too, as its events come and go" (seed: u64) {
   var policy = starting()
   policy.kinds["rare"] = Threshold.one_in(4)
-  expect_like_model(policy, 100, large_request(seed, rarity: each(2, 10, 50)))
+  expect_like_model(policy, 500, large_request(seed, rarity: each(3, 30, 150)))
 }
