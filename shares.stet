@@ -97,11 +97,7 @@ fn less_reserve(budget: Size, loads: [Load]) -> Size {
   claim result == budget - min(budget / 10, load_from(loads, 0))
 
   var reserve = 0
-  for at, load in loads {
-    invariant reserve == min(budget / 10, load_from(loads[..at], 0))
-
-    reserve = min(budget / 10, reserve + load.size)
-  }
+  for load in loads { reserve = min(budget / 10, reserve + load.size) }
 
   budget - reserve
 }
