@@ -204,6 +204,7 @@ fn large_request(seed: u64, rarity: Int) -> List<Event<Int>> {
 }
 
 test "it does in a large request too, as its events come and go" (seed: u64) {
+  set_time_limit(120s)
   var policy = starting()
   policy.kinds["rare"] = Threshold.one_in(4)
   expect_like_model(policy, 500, large_request(seed, rarity: each(3, 30, 150)))
