@@ -3,8 +3,8 @@
 import ./tracesample {
   Event, Policy, Randomness, EventId, Request, are_consistent, survivors, thin, thin_to_budget,
   with_full_ancestry, thin_in_proportion, screen, rebuild, SetAside, without_repeats, in_request,
-  outside, ids_of, Store, Refused, Trace, one_more_counted, same_as_the_batch, size_at_share,
-  not_of_kinds, cutoff_at_share, staying_before,
+  outside, ids_of, Store, Refused, Estimate, one_more_counted, same_as_the_batch, size_at_share,
+  not_of_kinds, cutoff_at_share, staying_before, estimate_requests_with,
 }
 
 // Within one request, keeping an event at a low rate means keeping all those at higher rates.
@@ -308,12 +308,12 @@ pub fn with_floats(
   policy: Policy,
   budget: Size,
   spared: [Text],
-) -> List<Trace<Timed>> {
+) -> Estimate {
   var other = Store<Timed>.new(policy, budget)
   _ = other.offer(first.child(2, "query", first.payload))
   _ = store.merge(Store<Timed>.from_stand_in(other.stand_in()) else other)
 
   events = with_full_ancestry(screen(store.events()).events)
   lowered = thin_in_proportion(events, policy, budget, spared)
-  rebuild(thin_to_budget(lowered.events, budget).events)
+  estimate_requests_with(rebuild(thin_to_budget(lowered.events, budget).events), spared)
 }
