@@ -26,6 +26,8 @@ pub spec fn is_repeat_at<T: Owned>(events: [Event<T>], at: Int) -> Bool {
 }
 
 pub spec fn without_repeats<T: Owned>(events: [Event<T>]) -> [Event<T>] {
+  claim result.size <= events.size
+
   staying_before(events, events.size)
 }
 
