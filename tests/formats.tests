@@ -1,4 +1,4 @@
-// Passing events and policies between programs, as a user of the package would.
+// Passing events and policies between programs.
 
 import bytes
 import codec

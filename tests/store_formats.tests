@@ -1,10 +1,10 @@
-// Saving a store and reading it back, as a user of the package would.
+// Saving a store and reading it back.
 
 import bytes
 import codec
 import json
 import tracesample { Event, Store }
-import ./store_samples {
+import ./helpers/stores {
   all, passing, request, root, store_of, full_store, weights, view, holding, Sent, stream_of,
 }
 

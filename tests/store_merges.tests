@@ -1,7 +1,7 @@
-// Merging two collectors' stores, as a user of the package would.
+// Merging two collectors' stores.
 
 import tracesample { Conflict, DifferentPolicies, Event, Policy, Refused, Threshold }
-import ./store_samples {
+import ./helpers/stores {
   all, passing, starting, request, root, dump, store_of, full_store, full_policy, weights, view,
   holding, Model, Sent, stream_of,
 }

@@ -1,11 +1,11 @@
-// Offering events to a store, as a user of the package would.
+// Offering events to a store.
 
 import random
 import tracesample {
   Conflict, ConflictReason, Event, EventId, Outcome, Policy, Randomness, Refused, Request, Store,
   Threshold,
 }
-import ./store_samples {
+import ./helpers/stores {
   all, eighth, passing, starting, request, root, dump, past_one_in, store_of, full_store,
   full_policy, weights, view, holding, Model, Sent, stream_of,
 }

@@ -1,4 +1,7 @@
-import ./samples { Draw, from_eighth, policy_of, request_of }
+// Rebuilding trees, and filling in ancestry.
+
+import tracesample { Event, EventId, Request, Trace, rebuild, thin, with_full_ancestry }
+import ./helpers/samples { Draw, from_eighth, policy_of, request_of }
 
 fn event_under(ancestors: [EventId], id: EventId, request_id: Str = "a") -> Event<Int> {
   Event.new(request_of(request_id, 7), id, "http", 0, ancestors: copy ancestors)

@@ -1,6 +1,6 @@
 // Small events and policies for the tests.
 
-import ./tracesample { Event, EventId, Policy, Randomness, Request, Threshold }
+import tracesample { Event, EventId, Policy, Randomness, Request, Threshold }
 
 // Tests split the random integers into eighths, so that they can try every outcome.
 pub const eighth = 1 << 53

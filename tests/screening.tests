@@ -1,5 +1,11 @@
+// Screening a batch for repeats and bad requests.
+
 import random
-import ./samples { Draw, Stage, from_eighth, policy_of, request_of }
+import tracesample {
+  Conflict, ConflictReason, Event, Policy, Screened, SetAside, Threshold, rebuild, screen, thin,
+  with_full_ancestry,
+}
+import ./helpers/samples { Draw, Stage, from_eighth, policy_of, request_of }
 
 fn root_of(request_id: Str, kind: Str = "http") -> Event<Text> {
   Event.new(request_of(request_id, 7), 1, kind, "")

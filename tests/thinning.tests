@@ -1,4 +1,7 @@
-import ./samples { Draw, Kind, Stage, eighth, ids, policy_of, request_of }
+// One stage of sampling, and several in a row.
+
+import tracesample { Event, Policy, Threshold, thin }
+import ./helpers/samples { Draw, Kind, Stage, eighth, ids, policy_of, request_of }
 
 fn one_of_each_kind(draw: Draw) -> List<Event<Int>> {
   root = Event.new(request_of("a", draw), 1, "http", 0)

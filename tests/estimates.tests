@@ -1,4 +1,10 @@
-import ./samples { Draw, Kind, from_eighth, request_of }
+// Estimates for one request, at rates in eighths.
+
+import tracesample {
+  Estimate, Event, Trace, estimate_events, estimate_requests, estimate_requests_with,
+  estimate_total, rebuild,
+}
+import ./helpers/samples { Draw, Kind, from_eighth, request_of }
 
 // An event of a request, with the number of eighths that its threshold drops. Events of one kind
 // can have different thresholds, as they do when they come from different machines.

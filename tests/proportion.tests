@@ -1,4 +1,10 @@
-import ./samples { Kind }
+// The budget in proportion. The cases with kinds to spare are in sparing.tests.
+
+import tracesample {
+  Estimate, Event, Lowered, Policy, Randomness, Request, Threshold, estimate_requests_with, rebuild,
+  thin, thin_in_proportion, thin_to_budget,
+}
+import ./helpers/samples { Kind }
 
 const all = 1 << 56
 

@@ -1,4 +1,7 @@
-import ./samples { Draw, Stage, eighth, from_eighth, ids, policy_of, request_of }
+// The budget that drops whole requests.
+
+import tracesample { Event, EventId, Fitted, Request, Threshold, thin, thin_to_budget }
+import ./helpers/samples { Draw, Stage, eighth, from_eighth, ids, policy_of, request_of }
 
 fn sized(id: EventId, draw: Draw, size: Size) -> Event<Int> {
   Event.new(request_of("{draw}", draw), id, "http", 0, size)
