@@ -2,15 +2,18 @@
 // checked by trying a few draws for one request. These tests repeat a whole run many times instead.
 
 import random
-import tracesample { Estimate, Event, Policy, Request, Threshold }
+import tracesample { Estimate, Event, Policy, Request }
+import ./helpers/samples { all, keep_all, policy_passing }
 
 const requests = 100
+
+fn few_queries() -> Policy { policy_passing(all, [("query", all / 4)]) }
 
 // Each request has an http event, and a query that's three times as large.
 fn drawn_events(edit rng: random.Rng) -> List<Event<Int>> {
   var events = List<Event<Int>>()
   for number in 0..requests {
-    root = Event.new(Request { id: "{number}", randomness: rng.below(1 << 56) }, 1, "http", 0)
+    root = Event.new(Request { id: "{number}", randomness: rng.below(all) }, 1, "http", 0)
     events += [root, root.child(2, "query", 0, size: 3)]
   }
 
@@ -32,17 +35,12 @@ fn mean(estimates: [Estimate]) -> F64 { estimates.sum(one => one.value) / F64(es
 // Taking the cutoff from the last request to stay would give a mean of about 111.
 test "a budget with room for only ten requests leaves the mean estimate true" {
   // The mean of this many runs has a standard error of 0.7.
-  estimates = repeated(Policy { others: Threshold.keep_all() }, 40, 2000)
+  estimates = repeated(keep_all(), 40, 2000)
   expect (mean(estimates) - 100.0).abs() < 2.5
 }
 
 test "after a stage and a budget, the truth is usually within two standard errors" {
-  policy = Policy {
-    others: Threshold.keep_all(),
-    kinds: Map.of_pairs([("query", Threshold.one_in(4))]),
-  }
-
-  estimates = repeated(policy, 130, 2000)
+  estimates = repeated(few_queries(), 130, 2000)
   covered = estimates.count(one => (one.value - 100.0).abs() <= 2.0 * one.standard_error())
   expect 1800 <= covered <= 1960
 
@@ -53,14 +51,9 @@ test "after a stage and a budget, the truth is usually within two standard error
 }
 
 test "after a budget in proportion, common kinds run a little high, and the rarest doesn't" {
-  policy = Policy {
-    others: Threshold.keep_all(),
-    kinds: Map.of_pairs([("query", Threshold.one_in(4))]),
-  }
-
   var rng = random.new(1), roots = List<Estimate>(), queries = List<Estimate>()
   for _ in 0..2000 {
-    lowered = tracesample.thin_in_proportion(drawn_events(edit rng), policy, 130)
+    lowered = tracesample.thin_in_proportion(drawn_events(edit rng), few_queries(), 130)
     traces = tracesample.rebuild(lowered.events)
     roots.push(tracesample.estimate_requests_with(traces, ["http"]))
     queries.push(tracesample.estimate_requests_with(traces, ["query"]))

@@ -4,16 +4,7 @@ import tracesample {
   Estimate, Event, Lowered, Policy, Randomness, Request, Threshold, estimate_requests_with, rebuild,
   thin, thin_in_proportion, thin_to_budget,
 }
-import ./helpers/samples { Kind }
-
-const all = 1 << 56
-
-fn passing(count: Int) -> Threshold { Threshold { cutoff: all - count } }
-
-// Passes this many integers for other kinds, and for dumps.
-fn dump_policy(others: Int, dumps: Int) -> Policy {
-  Policy { others: passing(others), kinds: Map.of_pairs([("dump", passing(dumps))]) }
-}
+import ./helpers/samples { Kind, all, dump_policy, policy_by_kind, threshold_passing }
 
 fn first_policy() -> Policy { dump_policy(all, all / 128) }
 
@@ -107,7 +98,7 @@ test "a share is found for sizes whose total wouldn't fit in an Int" {
 }
 
 fn model_threshold(threshold: Threshold, share: Int) -> Threshold {
-  passing(Int(i128(all - threshold.cutoff) * i128(share) / i128(all)))
+  threshold_passing(Int(i128(all - threshold.cutoff) * i128(share) / i128(all)))
 }
 
 fn model_policy(policy: Policy, share: Int) -> Policy {
@@ -136,10 +127,7 @@ test "it keeps what a search by whole stages would, at any rates" (
   rates: [Threshold; 3],
   budget: u8,
 ) {
-  policy = Policy {
-    others: rates[0],
-    kinds: Map.of_pairs([("query", rates[1]), ("error", rates[2])]),
-  }
+  policy = policy_by_kind(rates)
 
   // Generated integers tend to be small, and few of those would pass.
   events = drawn.map(((from_top, kind, size)) => {
@@ -200,10 +188,7 @@ test "it keeps what a search by whole stages would, whichever kinds are spared" 
   kinds: List<Kind>,
 ) {
   // It doesn't list http.
-  policy = Policy {
-    others: rates[0],
-    kinds: Map.of_pairs([("query", rates[1]), ("error", rates[2])]),
-  }
+  policy = policy_by_kind(rates)
 
   events = drawn.map(((from_top, kind, size)) => {
     Event.new(Request { id: "a", randomness: all - 1 - from_top }, 1, kind.name, 0, size / 4)

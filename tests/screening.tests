@@ -1,11 +1,12 @@
 // Screening a batch for repeats and bad requests.
 
+import arrays
 import random
 import tracesample {
-  Conflict, ConflictReason, Event, Policy, Screened, SetAside, Threshold, rebuild, screen, thin,
+  Conflict, ConflictReason, Event, Screened, SetAside, Threshold, rebuild, screen, thin,
   with_full_ancestry,
 }
-import ./helpers/samples { Draw, Stage, from_eighth, policy_of, request_of }
+import ./helpers/samples { Draw, Receipt, Stage, from_eighth, past_one_in, policy_of, request_of }
 
 fn root_of(request_id: Str, kind: Str = "http") -> Event<Text> {
   Event.new(request_of(request_id, 7), 1, kind, "")
@@ -45,10 +46,6 @@ test "a request that's set aside keeps its repeats, and they aren't counted" {
   batch: List<Event<Text>> = [g, g, try g.thinned(Threshold.one_in(2)), root_of("G", "query")]
   expect screen(batch)
     == Screened { events: [], repeats: 0, set_aside: [aside(:duplicate_event(1), batch)] }
-}
-
-fn past_one_in(count: Int, take event: Event<Text>) -> Event<Text> {
-  event.thinned(Threshold.one_in(count)) else panic("the event should pass")
 }
 
 fn with_payload(payload: Str) -> Event<Text> { Event.new(request_of("A", 7), 1, "http", payload) }
@@ -99,8 +96,6 @@ test "an event that differs in more than its payload and threshold isn't a repea
 }
 
 expect screen(List<Event<Int>>()) == Screened { events: [], repeats: 0, set_aside: [] }
-
-unique type Receipt { number: Int }
 
 test "payloads needn't be copied or compared" {
   screened = screen(List.filled_by(3, number => {
@@ -198,13 +193,7 @@ test "good events that came by several routes are left as the most generous woul
   rng.shuffle(edit batch)
 
   // An event arrives if it gets through any route, so that's the chance that it has to stand for.
-  generous = Policy {
-    others: from_eighth(routes.map(stage => stage[0]).min() else 8),
-    kinds: Map.of_pairs([
-      ("query", from_eighth(routes.map(stage => stage[1]).min() else 8)),
-      ("error", from_eighth(routes.map(stage => stage[2]).min() else 8)),
-    ]),
-  }
+  generous = policy_of(arrays.map([0, 1, 2], kind => routes.map(stage => stage[kind]).min() else 8))
 
   screened = screen(batch)
   expect screened.set_aside == []

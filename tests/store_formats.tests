@@ -4,9 +4,8 @@ import bytes
 import codec
 import json
 import tracesample { Event, Store }
-import ./helpers/stores {
-  all, passing, request, root, store_of, full_store, weights, view, holding, Sent, stream_of,
-}
+import ./helpers/samples { all, dump_policy, request, root }
+import ./helpers/stores { Sent, full_store, holding, store_of, stream_of, view, weights }
 
 type Format = as_json | as_bytes
 
@@ -22,7 +21,7 @@ test "a store that's read back carries on as the original would" {
   expect view(store) == view(full_store())
   expect store.offer(root(1)) == :repeat and store.offer(root(3)) == :dropped
   expect store.offer(Event.new(request(2), 3, "query", 0, size: 5)) == :dropped
-  expect view(store) == holding(50, passing(all / 4 - 1, all / 8 - 1), [root(1)])
+  expect view(store) == holding(50, dump_policy(all / 4 - 1, all / 8 - 1), [root(1)])
   expect weights(store) == ["4.00"]
 }
 
@@ -94,7 +93,7 @@ test "any store that's read back behaves as the original does, in offers and mer
   format: Format,
 ) {
   // At these rates, lowering the policy has to round.
-  policy = passing(all - shaved[0], all / 3 * 2 - shaved[1])
+  policy = dump_policy(all - shaved[0], all / 3 * 2 - shaved[1])
   var original = store_of(budgets[0], stream_of(sent[0]), policy)
   var store = read_back(original, format)
   expect view(store) == view(original)

@@ -1,9 +1,9 @@
 // Merging two collectors' stores.
 
 import tracesample { Conflict, DifferentPolicies, Event, Policy, Refused, Threshold }
+import ./helpers/samples { all, dump, dump_policy, keep_all, request, root, starting }
 import ./helpers/stores {
-  all, passing, starting, request, root, dump, store_of, full_store, full_policy, weights, view,
-  holding, Model, Sent, stream_of,
+  Model, Sent, full_policy, full_store, holding, store_of, stream_of, view, weights,
 }
 
 test "a merge has the smaller budget, and the first store's copy of an event" {
@@ -14,9 +14,9 @@ test "a merge has the smaller budget, and the first store's copy of an event" {
 
 test "stores that began with different rates don't merge, and stay as they were" {
   policy = each(
-    passing(all, all / 4),
-    passing(all / 2, all / 2),
-    Policy { others: Threshold.keep_all() },
+    dump_policy(all, all / 4),
+    dump_policy(all / 2, all / 2),
+    keep_all(),
     starting().then(Policy { ..starting(), kinds: Map.of_pairs([("error", Threshold.one_in(2))]) }),
   )
 
@@ -39,7 +39,7 @@ test "listing a kind at the rate for others makes no difference, and the first's
 test "a merge has the lower share, even if there's room" {
   var first = store_of(50, [root(3), root(6)])
   expect first.merge(store_of(50, [root(1), dump(2, size: 60)])) == []
-  expect view(first) == holding(50, passing(all / 2 - 1, all / 4 - 1), [root(3), root(1)])
+  expect view(first) == holding(50, dump_policy(all / 2 - 1, all / 4 - 1), [root(3), root(1)])
   expect weights(first) == ["2.00", "2.00"]
 }
 

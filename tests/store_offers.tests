@@ -5,9 +5,11 @@ import tracesample {
   Conflict, ConflictReason, Event, EventId, Outcome, Policy, Randomness, Refused, Request, Store,
   Threshold,
 }
+import ./helpers/samples {
+  Receipt, all, dump, dump_policy, eighth, past_one_in, request, root, starting,
+}
 import ./helpers/stores {
-  all, eighth, passing, starting, request, root, dump, past_one_in, store_of, full_store,
-  full_policy, weights, view, holding, Model, Sent, stream_of,
+  Model, Sent, full_policy, full_store, holding, store_of, stream_of, view, weights,
 }
 
 test "a store begins empty, with its starting policy" {
@@ -69,7 +71,8 @@ test "the rates don't recover when there's room again" {
   expect store.offer(dump(2, size: 60)) == :dropped and store.size() == 20
   expect store.offer(root(3)) == :kept
   expect store.offer(root(4)) == :dropped
-  expect view(store) == holding(50, passing(all / 2 - 1, all / 4 - 1), [first, root(2), root(3)])
+  expect view(store)
+    == holding(50, dump_policy(all / 2 - 1, all / 4 - 1), [first, root(2), root(3)])
   expect weights(store) == ["8.00", "2.00", "2.00"]
 }
 
@@ -87,7 +90,7 @@ test "events of size 0 fit a budget of 0, and go with the others that need as mu
 
 test "the share falls to 0 if even the highest integer doesn't fit" {
   luckiest = Event.new(Request { id: "a", randomness: all - 1 }, 1, "http", 0)
-  expect view(store_of(0, [luckiest, luckiest])) == holding(0, passing(0, 0), [])
+  expect view(store_of(0, [luckiest, luckiest])) == holding(0, dump_policy(0, 0), [])
 }
 
 test "sizes whose total wouldn't fit in an Int are fitted" {
@@ -97,8 +100,6 @@ test "sizes whose total wouldn't fit in an Int are fitted" {
 
   expect store_of(all, events).events().map(event => event.payload) == [199]
 }
-
-unique type Receipt { number: Int }
 
 test "a payload that can't be copied comes back if it's refused, and can be read if it's frozen" {
   var store = Store<Receipt>.new(starting(), 50)
@@ -134,7 +135,7 @@ test "it does at any rates" (
     Event.new(Request { id: "{from_top}", randomness: all - 1 - from_top }, size, kind, 0, size / 4)
   })
 
-  expect_like_model(passing(all - rates[0], rates[1]), budget, events)
+  expect_like_model(dump_policy(all - rates[0], rates[1]), budget, events)
 }
 
 // Every way that three events can each list up to two of them, or of a fourth that's missing.

@@ -1,7 +1,7 @@
 // One stage of sampling, and several in a row.
 
-import tracesample { Event, Policy, Threshold, thin }
-import ./helpers/samples { Draw, Kind, Stage, eighth, ids, policy_of, request_of }
+import tracesample { Event, thin }
+import ./helpers/samples { Draw, Kind, Stage, ids, keep_all, policy_of, request_of }
 
 fn one_of_each_kind(draw: Draw) -> List<Event<Int>> {
   root = Event.new(request_of("a", draw), 1, "http", 0)
@@ -30,7 +30,7 @@ test "any stages keep an event if it passes the strictest, and give it that weig
     if draw >= strictest { expected.push((at, 8.0 / F64(8 - strictest))) }
   }
 
-  var in_turn = copy events, combined = Policy { others: Threshold.keep_all() }
+  var in_turn = copy events, combined = keep_all()
   for stage in stages {
     in_turn = thin(in_turn, policy_of(stage))
     combined = combined.then(policy_of(stage))

@@ -1,34 +1,7 @@
-// Events and stores for the tests of a store, and a slow model of one.
+// Small stores, a way to compare them, and a slow model of one.
 
-import tracesample { Event, EventId, Outcome, Policy, Refused, Request, Store, Threshold }
-
-pub const all = 1 << 56
-pub const eighth = 1 << 53
-
-// Passes this many integers for other kinds, and for dumps.
-pub fn passing(others: Int, dumps: Int) -> Policy {
-  Policy {
-    others: Threshold { cutoff: all - others },
-    kinds: Map.of_pairs([("dump", Threshold { cutoff: all - dumps })]),
-  }
-}
-
-pub fn starting() -> Policy { passing(all, all / 2) }
-
-// The lower a request's number, the longer it survives.
-pub fn request(number: Int) -> Request {
-  Request { id: "{number}", randomness: all - number * eighth }
-}
-
-pub fn root(number: Int, payload: Int = 0) -> Event<Int> {
-  Event.new(request(number), 1, "http", payload, size: 10)
-}
-
-pub fn dump(number: Int, size: Size = 30) -> Event<Int> { root(number).child(2, "dump", 0, size) }
-
-pub fn past_one_in(count: Int, take event: Event<Int>) -> Event<Int> {
-  event.thinned(Threshold.one_in(count)) else panic("the event should pass")
-}
+import tracesample { Event, Outcome, Policy, Refused, Request, Store, Threshold }
+import ./samples { all, dump, dump_policy, eighth, root, starting }
 
 pub fn store_of(budget: Size, events: [Event<Int>], policy: Policy = starting()) -> Store<Int> {
   var store = Store<Int>.new(policy, budget)
@@ -39,7 +12,7 @@ pub fn store_of(budget: Size, events: [Event<Int>], policy: Policy = starting())
 
 // It holds dump 1, root 1 and root 2, and its rates have fallen to just under 3 in 8.
 pub fn full_store() -> Store<Int> { store_of(50, [root(3), dump(1), root(1), root(5), root(2)]) }
-pub fn full_policy() -> Policy { passing(3 * eighth - 1, 3 * eighth / 2 - 1) }
+pub fn full_policy() -> Policy { dump_policy(3 * eighth - 1, 3 * eighth / 2 - 1) }
 
 pub fn weights(store: Store<Int>) -> List<Text> {
   store.events().map(event => event.weight().to_fixed(2))
