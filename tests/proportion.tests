@@ -20,7 +20,7 @@ fn originals() -> List<Event<Int>> {
   events
 }
 
-fn store() -> List<Event<Int>> { thin(originals(), first_policy()) }
+fn batch() -> List<Event<Int>> { thin(originals(), first_policy()) }
 
 // The events are the roots of this many of the first requests, and the dumps of this many.
 fn are_first(events: [Event<Int>], roots: Int, dumps: Int) -> Bool {
@@ -30,12 +30,12 @@ fn are_first(events: [Event<Int>], roots: Int, dumps: Int) -> Bool {
       .map(event => (event.payload, event.id))
 }
 
-test "a rare kind that's larger than the budget doesn't empty the store" {
-  emptied = thin_to_budget(store(), 1500).events
+test "a rare kind that's larger than the budget doesn't empty the batch" {
+  emptied = thin_to_budget(batch(), 1500).events
   expect emptied == []
   expect estimate_requests_with(rebuild(emptied), ["http"]) == Estimate {}
 
-  lowered = thin_in_proportion(store(), first_policy(), 1500)
+  lowered = thin_in_proportion(batch(), first_policy(), 1500)
   expect are_first(lowered.events, roots: 127, dumps: 0)
   expect lowered.policy == dump_policy((1 << 53) - 1, (1 << 46) - 1)
 
@@ -45,7 +45,7 @@ test "a rare kind that's larger than the budget doesn't empty the store" {
 }
 
 test "the lowered policy does for the original events, and for the next budget" {
-  lowered = thin_in_proportion(store(), first_policy(), 5000)
+  lowered = thin_in_proportion(batch(), first_policy(), 5000)
   expect are_first(lowered.events, roots: 383, dumps: 2)
   expect lowered.events.sum(event => event.size) == 4383
   expect lowered.policy == dump_policy(3 * (1 << 53) - 1, 3 * (1 << 46) - 1)
@@ -55,18 +55,18 @@ test "the lowered policy does for the original events, and for the next budget" 
   expect thin_in_proportion(lowered.events, lowered.policy, 5000) == lowered
 }
 
-test "a store that fits exactly is left as it is, and one that's just over loses the least" {
-  expect are_first(store(), roots: 1024, dumps: 8)
-  expect thin_in_proportion(store(), first_policy(), 17_024)
-    == Lowered { events: store(), policy: first_policy() }
+test "a batch that fits exactly is left as it is, and one that's just over loses the least" {
+  expect are_first(batch(), roots: 1024, dumps: 8)
+  expect thin_in_proportion(batch(), first_policy(), 17_024)
+    == Lowered { events: batch(), policy: first_policy() }
 
-  lowered = thin_in_proportion(store(), first_policy(), 17_023)
+  lowered = thin_in_proportion(batch(), first_policy(), 17_023)
   expect are_first(lowered.events, roots: 1023, dumps: 7)
   expect lowered.policy == dump_policy(all - 1, (1 << 49) - 1)
 }
 
 test "events that had passed a stricter stage keep their weights" {
-  quarter = thin(store(), Policy { others: Threshold.one_in(4) })
+  quarter = thin(batch(), Policy { others: Threshold.one_in(4) })
   lowered = thin_in_proportion(quarter, first_policy(), 5000)
   expect are_first(lowered.events, roots: 256, dumps: 2)
   expect lowered.events.all(event => event.kind == "dump" or event.weight() == 4.0)
@@ -74,7 +74,7 @@ test "events that had passed a stricter stage keep their weights" {
 }
 
 test "a budget of 0 lowers the rates only until nothing is left" {
-  expect thin_in_proportion(store(), first_policy(), 0)
+  expect thin_in_proportion(batch(), first_policy(), 0)
     == Lowered { events: [], policy: dump_policy((1 << 46) - 1, (1 << 39) - 1) }
   expect thin_in_proportion(List<Event<Int>>(), first_policy(), 0).policy == first_policy()
 }
@@ -108,18 +108,29 @@ fn model_policy(policy: Policy, share: Int) -> Policy {
   }
 }
 
-// Tries whole stages, to settle each bit of the share in turn.
-fn model(events: List<Event<Int>>, policy: Policy, budget: Size) -> Lowered<Int> {
+// The largest share whose policy makes a whole stage fit. It settles each bit in turn.
+fn model_share(events: List<Event<Int>>, budget: Size, policy_at: fn(Int) -> Policy) -> Int {
   var share = 0
   for bit in reverse 0..=56 {
     larger = share + (1 << bit)
-    if larger > all { continue }
-    if thin(events, model_policy(policy, larger)).sum(event => event.size) <= budget {
+    if larger <= all and thin(events, policy_at(larger)).sum(event => event.size) <= budget {
       share = larger
     }
   }
 
-  Lowered { events: thin(events, model_policy(policy, share)), policy: model_policy(policy, share) }
+  share
+}
+
+fn model(events: List<Event<Int>>, policy: Policy, budget: Size) -> Lowered<Int> {
+  lowered = model_policy(policy, model_share(events, budget, tried => model_policy(policy, tried)))
+  Lowered { events: thin(events, lowered), policy: lowered }
+}
+
+// Generated integers tend to be small, and few of those would pass, so they count from the top.
+fn events_of(drawn: [(Randomness, Kind, u8)]) -> List<Event<Int>> {
+  drawn.map(((from_top, kind, size)) => {
+    Event.new(Request { id: "a", randomness: all - 1 - from_top }, 1, kind.name, 0, size / 4)
+  })
 }
 
 test "it keeps what a search by whole stages would, at any rates" (
@@ -127,13 +138,7 @@ test "it keeps what a search by whole stages would, at any rates" (
   rates: [Threshold; 3],
   budget: u8,
 ) {
-  policy = policy_by_kind(rates)
-
-  // Generated integers tend to be small, and few of those would pass.
-  events = drawn.map(((from_top, kind, size)) => {
-    Event.new(Request { id: "a", randomness: all - 1 - from_top }, 1, kind.name, 0, size / 4)
-  })
-
+  (events, policy) = (events_of(drawn), policy_by_kind(rates))
   lowered = thin_in_proportion(events, policy, budget)
   expect lowered == model(events, policy, budget)
   expect thin_in_proportion(lowered.events, lowered.policy, budget) == lowered
@@ -149,19 +154,6 @@ fn model_sparing_policy(policy: Policy, spared: [Text], spared_share: Int, share
   })
 
   Policy { others: model_threshold(policy.others, share), kinds: Map.of_pairs(listed) }
-}
-
-// The largest share whose policy makes a whole stage fit.
-fn model_share(events: List<Event<Int>>, budget: Size, policy_at: fn(Int) -> Policy) -> Int {
-  var share = 0
-  for bit in reverse 0..=56 {
-    larger = share + (1 << bit)
-    if larger <= all and thin(events, policy_at(larger)).sum(event => event.size) <= budget {
-      share = larger
-    }
-  }
-
-  share
 }
 
 // The spared kinds fall only if they don't fit beside the reserve.
@@ -187,12 +179,7 @@ test "it keeps what a search by whole stages would, whichever kinds are spared" 
   budget: u8,
   kinds: List<Kind>,
 ) {
-  // It doesn't list http.
-  policy = policy_by_kind(rates)
-
-  events = drawn.map(((from_top, kind, size)) => {
-    Event.new(Request { id: "a", randomness: all - 1 - from_top }, 1, kind.name, 0, size / 4)
-  })
+  (events, policy) = (events_of(drawn), policy_by_kind(rates))
 
   // A long list would nearly always spare every kind. No event is an audit.
   for count in 0..=min(kinds.size, 3) {
