@@ -6,6 +6,7 @@ import tracesample {
   Conflict, ConflictReason, Event, Screened, SetAside, Threshold, rebuild, screen, thin,
   with_full_ancestry,
 }
+import ./helpers/flaws { Sent }
 import ./helpers/samples { Draw, Receipt, Stage, from_eighth, past_one_in, policy_of, request_of }
 
 fn root_of(request_id: Str, kind: Str = "http") -> Event<Text> {
@@ -105,37 +106,31 @@ test "payloads needn't be copied or compared" {
   expect screened.repeats == 2 and screened.events.map(event => event.payload.number) == [0]
 }
 
-// Few values, so that events often repeat or clash. Most have no flaw, so some requests are good.
-data Sent { request: Few, id: Few, flaw: u8 }
-type Few = Int where 0 <= it < 4
-
 // Each payload is the event's position, which tells the copies apart.
 fn batch_of(sent: [Sent]) -> List<Event<Int>> {
   List.filled_by(sent.size, at => {
-    Sent { request, id, flaw } = sent[at]
+    (one, flaw) = (sent[at], sent[at].flaw())
     event = Event.new(
-      request_of("{request}", if flaw % 16 == 5 { 6 } else { 7 }),
-      u64(id),
-      if flaw % 16 == 6 { "query" } else { "http" },
+      request_of("{one.request}", if flaw == :other_integer { 6 } else { 7 }),
+      u64(one.id),
+      if flaw == :other_kind { "query" } else { "http" },
       at,
-      size: if flaw % 16 == 7 { 2 } else { 1 },
-      ancestors: match flaw % 16 {
-        8 => [u64(id + 1)]
-        9 => [u64(id + 1), 0]
-        else => if id == 0 { [] } else { [u64(id - 1)] }
-      },
+      size: if flaw == :other_size { 2 } else { 1 },
+      ancestors: one.ancestors(),
     )
 
-    event.thinned(from_eighth(flaw % 3)) else panic("it passes")
+    event.thinned(from_eighth(one.luck % 3)) else panic("it passes")
   })
 }
 
-fn blanked(event: Event<Int>) -> Event<Int> {
+fn without_payload_or_threshold(event: Event<Int>) -> Event<Int> {
   Event.new(event.request, event.id, event.kind, 0, event.size, event.ancestors)
 }
 
 fn stays(event: Event<Int>, batch: [Event<Int>]) -> Bool {
-  copies = batch.filter(other => blanked(other) == blanked(event))
+  copies = batch.filter(
+    other => without_payload_or_threshold(other) == without_payload_or_threshold(event)
+  )
   copies.min_by(one => (one.threshold.cutoff, one.payload)) == event
 }
 

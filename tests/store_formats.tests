@@ -4,8 +4,9 @@ import bytes
 import codec
 import json
 import tracesample { Event, Store }
+import ./helpers/flaws { Sent }
 import ./helpers/samples { all, dump_policy, request, root }
-import ./helpers/stores { Sent, full_store, holding, store_of, stream_of, view, weights }
+import ./helpers/stores { full_store, holding, store_of, stream_of, view, weights }
 
 type Format = as_json | as_bytes
 

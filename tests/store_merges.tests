@@ -1,9 +1,10 @@
 // Merging two collectors' stores.
 
 import tracesample { Conflict, DifferentPolicies, Event, Policy, Refused, Threshold }
+import ./helpers/flaws { Sent }
 import ./helpers/samples { all, dump, dump_policy, keep_all, request, root, starting }
 import ./helpers/stores {
-  Model, Sent, full_policy, full_store, holding, store_of, stream_of, view, weights,
+  Model, full_policy, full_store, holding, store_of, stream_of, view, weights,
 }
 
 test "a merge has the smaller budget, and the first store's copy of an event" {

@@ -5,11 +5,12 @@ import tracesample {
   Conflict, ConflictReason, Event, EventId, Outcome, Policy, Randomness, Refused, Request, Store,
   Threshold,
 }
+import ./helpers/flaws { Sent, short_lists }
 import ./helpers/samples {
   Receipt, all, dump, dump_policy, eighth, past_one_in, request, root, starting,
 }
 import ./helpers/stores {
-  Model, Sent, full_policy, full_store, holding, store_of, stream_of, view, weights,
+  Model, full_policy, full_store, holding, store_of, stream_of, view, weights,
 }
 
 test "a store begins empty, with its starting policy" {
@@ -140,12 +141,7 @@ test "it does at any rates" (
 
 // Every way that three events can each list up to two of them, or of a fourth that's missing.
 test "a store finds just the cycles that rebuild does" {
-  var lists: List<List<EventId>> = [[]]
-  for outer in 0..4 {
-    lists.push([u64(outer)])
-    for inner in 0..4 { lists.push([u64(outer), u64(inner)]) }
-  }
-
+  lists = short_lists()
   for first in lists {
     for second in lists {
       for third in lists {

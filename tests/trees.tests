@@ -1,6 +1,7 @@
 // Rebuilding trees, and filling in ancestry.
 
 import tracesample { Event, EventId, Request, Trace, rebuild, thin, with_full_ancestry }
+import ./helpers/flaws { short_lists }
 import ./helpers/samples { Draw, from_eighth, policy_of, request_of }
 
 fn event_under(ancestors: [EventId], id: EventId, request_id: Str = "a") -> Event<Int> {
@@ -75,12 +76,7 @@ fn leads_to(events: [Event<Int>], event: Event<Int>, goal: EventId, steps: Int) 
 
 // Events 0 to 2 each list any two ancestors or fewer. One of those may be 3, which is missing.
 test "events are refused exactly when they list one another in a cycle" {
-  var lists: List<List<EventId>> = [[]]
-  for parent in 0..4 {
-    lists.push([u64(parent)])
-    for above in 0..4 { lists.push([u64(above), u64(parent)]) }
-  }
-
+  lists = short_lists()
   for first in lists {
     for second in lists {
       for third in lists {

@@ -1,6 +1,7 @@
 // Small stores, a way to compare them, and a slow model of one.
 
 import tracesample { Event, Outcome, Policy, Refused, Request, Store, Threshold }
+import ./flaws { Sent }
 import ./samples { all, dump, dump_policy, eighth, root, starting }
 
 pub fn store_of(budget: Size, events: [Event<Int>], policy: Policy = starting()) -> Store<Int> {
@@ -43,7 +44,7 @@ pub fn Model.view(self) -> View {
 pub fn Model.offer(edit self, event: Event<Int>) -> Outcome<Int> {
   before = @view()
   if tracesample.thin([event], before.policy).first() is some(thinned) {
-    if before.events.map(blanked).has(blanked(thinned)) { return :repeat }
+    if before.events.map(without_payload).has(without_payload(thinned)) { return :repeat }
     own = before.events.filter(held => held.request.id == event.request.id)
     _ = tracesample.rebuild(own + [event]) catch conflict {
       return :refused(Refused { conflict, event })
@@ -54,35 +55,30 @@ pub fn Model.offer(edit self, event: Event<Int>) -> Outcome<Int> {
   if tracesample.thin([event], @view().policy).is_empty() { :dropped } else { :kept }
 }
 
-fn blanked(take event: Event<Int>) -> Event<Int> {
+fn without_payload(take event: Event<Int>) -> Event<Int> {
   event.payload = 0
   event
 }
-
-// Few values, so that events often repeat, clash or need the same share.
-pub type Few = Int where 0 <= it < 4
-pub data Sent { request: Few, id: Few, flaw: u8 }
 
 // Each payload is the event's position, counted from `first`, which tells the copies apart. If
 // flaws aren't allowed, events can repeat but never conflict.
 pub fn stream_of(sent: [Sent], first: Int = 0, has_flaws: Bool = true) -> List<Event<Int>> {
   List.filled_by(sent.size, at => {
-    (number, id) = (sent[at].request, sent[at].id)
-    flaw = if has_flaws { sent[at].flaw % 16 } else { 0 }
+    one = if has_flaws { sent[at] } else { Sent { ..sent[at], luck: 0 } }
+    (number, id, flaw) = (one.request, one.id, one.flaw())
+    randomness = all - (number + 1) * eighth + Int(flaw == :other_integer)
     event = Event<Int>.new(
-      Request { id: "{number}", randomness: all - (number + 1) * eighth + Int(flaw == 5) },
+      Request { id: "{number}", randomness },
       u64(id),
-      if id == 3 or flaw == 6 { "dump" } else { "http" },
+      if id == 3 or flaw == :other_kind { "dump" } else { "http" },
       first + at,
-      size: if flaw == 7 { 100 } else { (number + id) % 4 * 10 },
-      ancestors: match flaw {
-        8 => [u64(id + 1)]
-        9 => [u64(id + 1), 0]
-        else => if id == 0 { [] } else { [u64(id - 1)] }
-      },
+      size: if flaw == :other_size { 100 } else { (number + id) % 4 * 10 },
+      ancestors: one.ancestors(),
     )
 
-    cutoff = if flaw >= 13 { event.request.randomness - (15 - Int(flaw)) * eighth } else { 0 }
+    // In a store, another threshold can be a conflict too, so only 3 events in 16 have one.
+    eighths_below = 15 - Int(one.luck % 16)
+    cutoff = if eighths_below < 3 { randomness - eighths_below * eighth } else { 0 }
     event.thinned(Threshold { cutoff }) else panic("it passes")
   })
 }
