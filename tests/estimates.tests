@@ -4,6 +4,7 @@ import tracesample {
   Estimate, Event, Trace, estimate_events, estimate_requests, estimate_requests_with,
   estimate_total, rebuild,
 }
+import ./helpers/averages { average_to, row_for }
 import ./helpers/samples { Draw, Kind, from_eighth, request_of }
 
 // An event of a request, with the number of eighths that its threshold drops. Events of one kind
@@ -21,15 +22,8 @@ fn sampled(plan: [Planned], draw: Draw, request_id: Str = "a") -> List<Trace<Int
   rebuild(events) catch _ { panic("the ids are different") }
 }
 
-fn is_close(a: F64, b: F64) -> Bool { (a - b).abs() <= 1e-9 * max(1.0, b.abs()) }
-
-// Tries every draw. The mean estimate has to be the truth, and the mean of the reported variances
-// has to be the variance that the estimates really have.
 fn is_unbiased(plan: [Planned], truth: Int, estimate: fn([Trace<Int>]) -> Estimate) -> Bool {
-  estimates = List.filled_by(8, draw => estimate(sampled(plan, draw)))
-  spread = estimates.sum(one => (one.value - F64(truth)).powi(2)) / 8.0
-  is_close(estimates.sum(one => one.value) / 8.0, F64(truth))
-    and is_close(estimates.sum(one => one.variance) / 8.0, spread)
+  average_to(truth, List.filled_by(8, draw => (0.125, estimate(sampled(plan, draw)))))
 }
 
 fn planned(kind: Kind, dropped: Draw) -> Planned { Planned { kind, dropped, amount: 1 } }
@@ -111,11 +105,6 @@ test "a condition is asked once for each threshold, about all the events up to i
   })
 
   expect sizes == [2, 4]
-}
-
-// A condition is any table of answers, with a row for each count of each kind, taken modulo 2.
-fn row_for(kinds: [Str]) -> Int {
-  Kind.all.sum(kind => (kinds.count(name => name == kind.name) % 2) << Int(kind))
 }
 
 test "counts of requests are unbiased for any condition" (plan: List<Planned>, answers: [Bool; 8]) {

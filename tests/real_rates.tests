@@ -2,10 +2,8 @@
 // random integer, and the tests try every combination that can make a difference.
 
 import tracesample { Estimate, Event, Request, Threshold, Trace }
-
-const outcomes = 1 << 56
-
-type Kind = http | query | error
+import ./helpers/averages { average_to, is_close, row_for }
+import ./helpers/samples { Kind, all }
 
 table Rate       | one_in: Int {
   whole          | 1
@@ -43,14 +41,14 @@ data Outcome { chance: F64, events: List<Event<Int>> }
 // All the integers between two neighboring cutoffs keep the same events, so one stands for them.
 fn outcomes_of(plans: [Plan]) -> List<Outcome> {
   plan = plans.last() else return [Outcome { chance: 1.0, events: [] }]
-  var cutoffs = (plan.map(planned => Int(planned.rate.threshold().cutoff)) + [0, outcomes]).sorted()
+  var cutoffs = (plan.map(planned => Int(planned.rate.threshold().cutoff)) + [0, all]).sorted()
   cutoffs.dedup()
 
   var combined = List<Outcome>()
   for earlier in outcomes_of(plans[..plans.size - 1]) {
     for at in 1..cutoffs.size {
       combined.push(Outcome {
-        chance: earlier.chance * F64(cutoffs[at] - cutoffs[at - 1]) / F64(outcomes),
+        chance: earlier.chance * F64(cutoffs[at] - cutoffs[at - 1]) / F64(all),
         events: earlier.events + survivors_of(plan, "{plans.size}", cutoffs[at - 1]),
       })
     }
@@ -63,20 +61,8 @@ fn traces_of(events: List<Event<Int>>) -> List<Trace<Int>> {
   tracesample.rebuild(events) catch _ { panic("the ids are different") }
 }
 
-fn is_close(a: F64, b: F64) -> Bool { (a - b).abs() <= 1e-9 * max(1.0, b.abs()) }
-
-// The mean estimate has to be the truth, and the mean of the reported variances has to be the
-// variance that the estimates really have.
 fn is_unbiased(plans: [Plan], truth: Int, estimate: fn([Trace<Int>]) -> Estimate) -> Bool {
-  var mean = 0.0, spread = 0.0, reported = 0.0
-  for outcome in outcomes_of(plans) {
-    one = estimate(traces_of(outcome.events))
-    mean += outcome.chance * one.value
-    spread += outcome.chance * (one.value - F64(truth)).powi(2)
-    reported += outcome.chance * one.variance
-  }
-
-  is_close(mean, F64(truth)) and is_close(reported, spread)
+  average_to(truth, outcomes_of(plans).map(one => (one.chance, estimate(traces_of(one.events)))))
 }
 
 test "counts of events are unbiased" (plans: Plans, kind: Kind) {
@@ -102,11 +88,6 @@ test "counts of requests with a combination are unbiased" (plans: Plans, wanted:
   expect is_unbiased(plans, truth, traces => tracesample.estimate_requests_with(traces, names))
 }
 
-// A condition is any table of answers, with a row for each count of each kind, taken modulo 2.
-fn row_for(kinds: [Str]) -> Int {
-  Kind.all.sum(kind => (kinds.count(name => name == kind.name) % 2) << Int(kind))
-}
-
 test "counts of requests are unbiased for any condition" (plans: Plans, answers: [Bool; 8]) {
   truth =
     plans.count(plan => not plan.is_empty() and answers[row_for(plan.map(one => one.kind.name))])
@@ -124,7 +105,7 @@ test "each of many requests kept at 1 in 10,000 counts for 10,000" {
   var events = List<Event<Int>>()
   for number in 0..3000 {
     plan: List<Planned> = if number % 3 == 0 { [http] } else { [http, error] }
-    events += survivors_of(plan, "{number}", outcomes - 1)
+    events += survivors_of(plan, "{number}", all - 1)
   }
 
   traces = traces_of(events)
@@ -140,7 +121,7 @@ test "each of many requests kept at 1 in 10,000 counts for 10,000" {
 
 test "every event of a long request is counted" {
   plan = List.filled_by(3000, at => Planned { kind: :query, rate: Rate.all[at % 4] })
-  traces = traces_of(survivors_of(plan, "a", outcomes - 1))
+  traces = traces_of(survivors_of(plan, "a", all - 1))
   expect is_close(tracesample.estimate_events(traces, _ => true).value, 750.0 * 10_006.0)
   expect is_close(tracesample.estimate_requests(traces, seen => seen.size == 3000).value, 10_000.0)
 }
