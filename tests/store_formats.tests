@@ -5,7 +5,7 @@ import codec
 import json
 import tracesample { Event, Store }
 import ./helpers/flaws { Sent }
-import ./helpers/samples { all, dump_policy, request, root }
+import ./helpers/samples { all, dump_policy, keep_all, request, root }
 import ./helpers/stores { full_store, holding, store_of, stream_of, view, weights }
 
 type Format = as_json | as_bytes
@@ -65,6 +65,15 @@ test "a store is refused if its events overrun its budget, fail its policy or wo
   var message = ""
   _ = json.decode<Store<Int>>(saved.replace(good, bad)) catch error { message = "{error}" }
   expect message.contains("fit its budget, pass its current policy and rebuild")
+}
+
+test "a store is refused if its last event would fit only by pushing out an earlier one" {
+  written = json.encode(store_of(20, [root(2), root(1)], keep_all()))
+  store = json.decode<Store<Int>>(written)
+  expect store.events() == [root(2), root(1)] and weights(store) == ["1.00", "1.00"]
+
+  smaller = written.replace(`"budget":20`, `"budget":19`)
+  expect json.decode<Store<Int>>(smaller) fails json.Error { .. }
 }
 
 test "a store is refused if its share is missing or impossible" {

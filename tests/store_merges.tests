@@ -50,6 +50,35 @@ test "an empty store's smaller budget still applies" {
   expect view(first) == holding(20, full_policy(), [root(1), root(2)])
 }
 
+test "a merge takes the smaller budget, and offering the other's events doesn't" {
+  first = store_of(50, [root(1), root(2), root(3)], keep_all())
+  second = store_of(20, [root(4), root(5), root(6)], keep_all())
+
+  var merged = copy first
+  expect merged.merge(second) == [] and merged.budget == 20
+  expect merged.events().map(event => event.request.id) == ["1", "2"]
+  expect weights(merged) == ["2.67", "2.67"]
+
+  var offered = copy first
+  for event in second.events() { expect offered.offer(event) == :kept }
+
+  expect offered.budget == 50
+  expect offered.events().map(event => event.request.id) == ["1", "2", "3", "4", "5"]
+  expect weights(offered) == ["1.00", "1.00", "1.00", "1.33", "1.33"]
+}
+
+test "a merge refuses just the event that would close a cycle across the two stores" {
+  ring = List.filled_by(100, at => {
+    Event.new(request(1), u64(at + 1), "http", 0, ancestors: [if at == 0 { 100 } else { u64(at) }])
+  })
+
+  var first = store_of(1000, ring[..50], keep_all())
+  conflict = Conflict { request_id: "1", reason: :circular_ancestry }
+  expect first.merge(store_of(1000, ring[50..], keep_all()))
+    == [Refused { conflict, event: ring[99] }]
+  expect first.events() == ring[..99]
+}
+
 test "an event that conflicts with the first store's comes back" {
   var first = full_store()
   event = Event.new(request(1), 1, "query", 0)

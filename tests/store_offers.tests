@@ -7,7 +7,7 @@ import tracesample {
 }
 import ./helpers/flaws { Sent, short_lists }
 import ./helpers/samples {
-  Receipt, all, dump, dump_policy, eighth, past_one_in, request, root, starting,
+  Receipt, all, dump, dump_policy, eighth, past_one_in, policy_passing, request, root, starting,
 }
 import ./helpers/stores {
   Model, full_policy, full_store, holding, store_of, stream_of, view, weights,
@@ -80,6 +80,25 @@ test "the rates don't recover when there's room again" {
 test "a conflict with an event that's gone isn't noticed" {
   var store = store_of(50, [dump(2), dump(1)])
   expect store.offer(Event.new(request(2), 2, "query", 0)) == :kept
+}
+
+// Each event that's rebuilt from the store, with its parent's position and how many it skips.
+fn placed(store: Store<Int>) -> List<(EventId, Size?, Size)> {
+  traces = tracesample.rebuild(store.events())
+  traces.flat_map(trace => trace.nodes.map(node => (node.event.id, node.parent, node.skipped)))
+}
+
+test "events that name only their parents come apart, unless their ancestry is filled in first" {
+  policy = policy_passing(all, [("rpc", all / 4)])
+  events: List<Event<Int>> = [
+    root(4),
+    Event.new(request(4), 2, "rpc", 0, ancestors: [1]),
+    Event.new(request(4), 3, "query", 0, ancestors: [2]),
+  ]
+
+  expect placed(store_of(50, events, policy)) == [(1, none, 0), (3, none, 1)]
+  expect placed(store_of(50, tracesample.with_full_ancestry(events), policy))
+    == [(1, none, 0), (3, 0, 1)]
 }
 
 test "events of size 0 fit a budget of 0, and go with the others that need as much" {
