@@ -60,7 +60,7 @@ pub spec fn Store.has_copy_of(self, event: Event<T>) -> Bool {
 pub spec fn Store.clashes_with(self, event: Event<T>) -> Bool { has_clash(@held, event) }
 
 spec fn has_clash<T: Owned>(held: Holdings<T>, event: Event<T>) -> Bool {
-  (any one in held.all() { not can_join(event, one.event) }) or is_own_ancestor(held, event)
+  (any one in held.all() { not can_join(event, one.event) }) or held.would_close_cycle(event)
 }
 
 // The event has joined those that were held. The share has fallen only if they wouldn't have fitted

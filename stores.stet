@@ -217,26 +217,5 @@ fn conflict_with<T: Owned>(held: Holdings<T>, event: Event<T>) -> ConflictReason
   }
 
   if held.find(event.request.id, event.id) is not none { return :duplicate_event(event.id) }
-  if is_own_ancestor(held, event) { :circular_ancestry } else { none }
-}
-
-// Whether the event lists itself, directly or through held events. The search only goes upward, so
-// a tree's width costs nothing, and a large request seldom needs it.
-fn is_own_ancestor<T: Owned>(held: Holdings<T>, event: Event<T>) -> Bool {
-  if held.rule_out_cycle(event) { return false }
-
-  var seen = Set<EventId>(), waiting: List<[EventId]> = [event.ancestors]
-  while waiting.pop() is some(listed) {
-    for at, id in listed {
-      if id == event.id { return true }
-      above = held.find(event.request.id, id) else continue
-
-      // If `child` made the events, the ancestor lists nothing that this loop hasn't been through.
-      if not listed[..at].ends_with(above.ancestors) and seen.add(id) {
-        waiting.push(above.ancestors)
-      }
-    }
-  }
-
-  false
+  if held.would_close_cycle(event) { :circular_ancestry } else { none }
 }

@@ -1,6 +1,7 @@
 // The events in a store. They're kept in order of arrival, can be looked up by their ids, and
-// leave in order of the share that they need.
+// leave in order of the share that they need. The check for a cycle among them is in cycles.stet.
 
+part cycles
 part holding_rules
 
 must only panic explicitly
@@ -12,9 +13,6 @@ import ./thresholds { Randomness, outcomes }
 // The least share at which an event survives. None survives at a share of 0.
 pub type Need = Int where 1 <= it <= outcomes
 
-// A request with no more events than this is quick to search for a cycle, and needs no `Depths`.
-const few_events = 64
-
 // An event as it arrived.
 pub data Held<T: Owned> { event: Event<T>, need: Need }
 
@@ -24,7 +22,7 @@ pub type Holdings<T: Owned> {
   requests: Map<Text, HeldRequest> = Map(),
   queue: Heap<Queued> = Heap(),
 
-  // If a request is here, all its held events have been added to its entry.
+  // The large requests' indexes, which cycles.stet looks after.
   depths: Map<Text, Depths> = Map(),
 
   // The total of the events' sizes.
@@ -32,7 +30,7 @@ pub type Holdings<T: Owned> {
 }
   // If `is_valid` were a claim on the type, each program that uses a store would have to prove it
   // again for its own payloads, and parts of `rebuild` too.
-  claim every method except [add, place] {
+  claim every method except [add, push_slot] {
     if (old self).is_valid() { @is_valid() }
   }
 
@@ -96,39 +94,18 @@ pub fn Holdings.highest_need(self) -> Need? {
   @queue.peek()?.need
 }
 
-// If this is true, the event would be on no cycle with those that are here. Otherwise it may be.
-pub fn Holdings.rule_out_cycle(self, event: Event<T>) -> Bool {
-  @depths.get(event.request.id) is some(known) and known.rule_out_cycle(event.id, event.ancestors)
-}
-
-// The event's id has to be new to its request, and its random integer the same as the others'.
+// Adds an event that has just arrived. Its id has to be new to its request, and its random integer
+// the same as the others'.
 pub fn Holdings.add(edit self, take held: Held<T>) {
   claim identical(@all(), (old self).all() + [old held])
   claim if (old self).has_room_for(old held.event) { @is_valid() }
 
-  @add_depths(held.event)
-  @place(held)
+  @add_to_depths(held.event)
+  @push_slot(held)
 }
 
-fn Holdings.add_depths(edit self, event: Event<T>) {
-  claim identical(self, Holdings { ..old self, depths: @depths })
-
-  if edit @depths.get(event.request.id) is some(known) {
-    known.add(event.id, event.ancestors)
-  } else if @requests.get(event.request.id) is some(request)
-      and request.positions.size >= few_events {
-    var fresh = Depths.new()
-    for id, _ in request.positions {
-      earlier = @find(event.request.id, id) else panic("the index finds what it lists")
-      fresh.add(id, earlier.ancestors)
-    }
-
-    fresh.add(event.id, event.ancestors)
-    @depths[event.request.id] = fresh
-  }
-}
-
-fn Holdings.place(edit self, take held: Held<T>) {
+// This is `add` without the depths. `close_gaps` calls it for events that are in those already.
+fn Holdings.push_slot(edit self, take held: Held<T>) {
   claim identical(@all(), (old self).all() + [old held])
   claim if (old self).has_room_for(old held.event) { @is_valid() }
 
@@ -178,12 +155,7 @@ fn Holdings.drop_neediest(edit self) {
   edit request = @requests.get(event.request.id) else panic("the index lists every event")
   request.positions.swap_remove(event.id)
   if request.positions.is_empty() { @requests.swap_remove(event.request.id) }
-
-  // The request's next event makes them anew, which costs less than adding those that went did.
-  if edit @depths.get(event.request.id) is some(known) {
-    known.remove(event.ancestors)
-    if known.are_mostly_removed() { @depths.swap_remove(event.request.id) }
-  }
+  @remove_from_depths(event)
 }
 
 // Beginning again also frees the room that the maps and the queue had grown to.
@@ -191,12 +163,8 @@ fn Holdings.close_gaps(edit self) {
   claim identical(@all(), (old self).all())
 
   before = replace(edit self, Holdings.new())
-
-  // These hold no positions, and making them again would cost as much as all the events' lists.
-  @depths = take before.depths
-  @depths.shrink_to_fit()
-
+  @keep_depths(take before.depths)
   for slot in take before.slots {
-    if take slot is some(held) { @place(held) }
+    if take slot is some(held) { @push_slot(held) }
   }
 }
