@@ -113,7 +113,7 @@ fn Estimate.add_request(edit self, edit terms: [Term]) {
   for at, term in reverse terms {
     weighted += term.amount * term.threshold.weight()
     looser_cutoff = if at == 0 { 0 } else { terms[at - 1].threshold.cutoff }
-    share = F64(term.threshold.cutoff - looser_cutoff) / F64(thresholds.outcomes)
+    share = F64(term.threshold.cutoff - looser_cutoff) / F64(outcomes)
     @variance += share * weighted * weighted
   }
 

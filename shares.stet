@@ -6,9 +6,6 @@ part of tracesample
 // one, both for the events that arrive later and for the next budget.
 pub data Lowered<T: Owned> { events: List<Event<T>>, policy: Policy }
 
-// How much of each rate is left, in parts of 2^56.
-type Share = Int where 0 <= it <= thresholds.outcomes
-
 // Lowers the policy's rates in proportion, just far enough that the sizes of the survivors add up
 // to no more than the budget. The events needn't have been through the policy. Like any stage, this
 // can drop a request's rare events and keep its common ones.
@@ -24,8 +21,8 @@ pub fn thin_in_proportion<T: Owned>(
 ) -> Lowered<T> {
   claim result.events.sum(event => event.size) <= budget
   claim identical(result.events, survivors(old events, result.policy))
-  claim any spared_share in 0..=thresholds.outcomes {
-    any share in 0..=thresholds.outcomes {
+  claim any spared_share in 0..=whole_share {
+    any share in 0..=whole_share {
       is_lowered_sparing(result.policy, policy, spared, spared_share, share)
         and are_largest_fits(old events, policy, budget, spared, spared_share, share)
     }
@@ -33,13 +30,13 @@ pub fn thin_in_proportion<T: Owned>(
 
   // A spared kind loses nothing, unless the spared events would eat into the reserve.
   spec reserve = reserve_of(old events, policy, budget, spared)
-  claim if size_at_share(of_kinds(old events, spared), policy, 1 << 56) <= budget - reserve {
+  claim if size_at_share(of_kinds(old events, spared), policy, whole_share) <= budget - reserve {
     every kind in spared { result.policy.threshold(kind) == policy.threshold(kind) }
   }
 
   // With no kind spared, one share lowers every threshold.
   claim if spared.is_empty() {
-    any share in 0..=thresholds.outcomes {
+    any share in 0..=whole_share {
       is_lowered_by(result.policy, policy, share)
         and is_largest_fit(old events, policy, budget, share)
     }
@@ -76,7 +73,7 @@ fn largest_shares<T: Owned>(
     invariant are_loads_of(rest_loads, not_of_kinds(events[..at], spared), policy)
 
     needed = least_share(policy.threshold(event.kind), event.request.randomness) else continue
-    load = Load { randomness: thresholds.outcomes - needed, size: event.size }
+    load = Load { randomness: whole_share - needed, size: event.size }
     if spared_kinds.has(event.kind) { spared_loads.push(load) } else { rest_loads.push(load) }
   }
 
@@ -89,7 +86,7 @@ fn largest_shares<T: Owned>(
   spec unsorted = rest_loads
   rest_cutoff = budget_threshold(rest_loads, room).cutoff
   proof loosest_is_largest(unsorted, not_of_kinds(events, spared), policy, room, rest_cutoff)
-  Shares { spared: thresholds.outcomes - spared_cutoff, rest: thresholds.outcomes - rest_cutoff }
+  Shares { spared: whole_share - spared_cutoff, rest: whole_share - rest_cutoff }
 }
 
 // Returns the budget less a tenth of it, or less the total of these loads if that's smaller.
@@ -120,16 +117,16 @@ fn room_left(loads: [Load], cutoff: Cutoff, budget: Size) -> Size {
 
 // Returns the least share at which the integer still passes, or none if it doesn't pass even now.
 fn least_share(threshold: Threshold, randomness: Randomness) -> Share? {
-  claim every share in 0..=thresholds.outcomes {
+  claim every share in 0..=whole_share {
     (randomness >= cutoff_at_share(threshold, share)) == (result is some(least) and least <= share)
   }
 
   claim result != 0
 
   if not threshold.keeps(randomness) { return none }
-  passing = thresholds.outcomes - threshold.cutoff
-  needed = thresholds.outcomes - randomness
-  thresholds.outcomes.mul_div(needed, passing, :ceiling) else never
+  passing = outcomes - threshold.cutoff
+  needed = outcomes - randomness
+  whole_share.mul_div(needed, passing, :ceiling) else never
 }
 
 fn lowered_policy(policy: Policy, share: Share) -> Policy {
@@ -160,14 +157,17 @@ fn lowered_threshold(threshold: Threshold, share: Share) -> Threshold {
   claim result.cutoff == cutoff_at_share(threshold, share)
   claim result.cutoff >= threshold.cutoff
 
-  passing = thresholds.outcomes - threshold.cutoff
-  left = passing.mul_div(share, thresholds.outcomes, :floor) else never
-  Threshold { cutoff: thresholds.outcomes - left }
+  passing = outcomes - threshold.cutoff
+  left = passing.mul_div(share, whole_share, :floor) else never
+  Threshold { cutoff: outcomes - left }
 }
+
+// The terms use the same constants as the code, so this keeps a slip in those from changing both.
+claim outcomes == 1 << 56 and whole_share == 1 << 56
 
 // A threshold that passed k integers passes k × share / 2^56 of them, rounded down.
 pub spec fn cutoff_at_share(threshold: Threshold, share: Int) -> Int {
-  (1 << 56) - ((1 << 56) - threshold.cutoff) * share / (1 << 56)
+  outcomes - (outcomes - threshold.cutoff) * share / whole_share
 }
 
 // It lists the same kinds as the given policy, and has each of its thresholds at this share.
@@ -212,7 +212,7 @@ pub spec fn is_largest_fit<T: Owned>(
   share: Int,
 ) -> Bool {
   size_at_share(events, policy, share) <= budget
-    and every larger in share + 1..=1 << 56 { size_at_share(events, policy, larger) > budget }
+    and every larger in share + 1..=whole_share { size_at_share(events, policy, larger) > budget }
 }
 
 // A tenth of the budget, or all that the kinds that aren't spared could use, if that's less.
@@ -222,7 +222,7 @@ pub spec fn reserve_of<T: Owned>(
   budget: Int,
   spared: [Text],
 ) -> Int {
-  min(budget / 10, size_at_share(not_of_kinds(events, spared), policy, 1 << 56))
+  min(budget / 10, size_at_share(not_of_kinds(events, spared), policy, whole_share))
 }
 
 // The spared events have the largest share at which they fit the budget less the reserve, and the
@@ -251,8 +251,8 @@ pub spec fn not_of_kinds<T: Owned>(events: [Event<T>], kinds: [Text]) -> [Event<
 
 // At every share, the loads take as much room as the events.
 spec fn are_loads_of<T: Owned>(loads: [Load], events: [Event<T>], policy: Policy) -> Bool {
-  every share in 0..=thresholds.outcomes {
-    load_from(loads, thresholds.outcomes - share) == size_at_share(events, policy, share)
+  every share in 0..=whole_share {
+    load_from(loads, whole_share - share) == size_at_share(events, policy, share)
   }
 }
 
@@ -268,7 +268,7 @@ proof fn loosest_is_largest<T: Owned>(
   require load_from(loads, cutoff) <= budget
   require cutoff == 0 or load_from(loads, cutoff - 1) > budget
 
-  claim is_largest_fit(events, policy, budget, thresholds.outcomes - cutoff)
+  claim is_largest_fit(events, policy, budget, whole_share - cutoff)
 }
 
 proof fn survivors_have_size_at_shares<T: Owned>(

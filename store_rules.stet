@@ -30,7 +30,7 @@ pub spec fn Store.admits(self, event: Event<T>) -> Bool {
 }
 
 spec fn has_its_need<T: Owned>(one: Held<T>, policy: Policy) -> Bool {
-  every share in 0..=1 << 56 { passes_at(one.event, policy, share) == (one.need <= share) }
+  every share in 0..=whole_share { passes_at(one.event, policy, share) == (one.need <= share) }
 }
 
 // The share is the largest at which these events fit, and the store holds those that pass at it.
@@ -173,7 +173,7 @@ pub proof fn one_more_counted<T: Owned>(
     lower_passes_fewer(more, policy, after.share, after.share)
   }
 
-  prove every larger in after.share + 1..=1 << 56 {
+  prove every larger in after.share + 1..=whole_share {
     size_at_share(more, policy, larger) > after.budget
   } by {
     if after.share < before.share {
@@ -191,7 +191,7 @@ pub proof fn same_as_the_batch<T: Owned>(
   lowered: Policy,
 ) {
   require store.stands_for(counted) and store.has_policy(current)
-  require any share in 0..=thresholds.outcomes {
+  require any share in 0..=whole_share {
     is_lowered_by(lowered, store.began_with(), share)
       and is_largest_fit(counted, store.began_with(), store.budget, share)
   }

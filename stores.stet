@@ -35,7 +35,7 @@ pub fn Store.new(take policy: Policy, budget: Size) -> Store<T> {
   claim result.budget == budget and identical(result.began_with(), old policy)
   claim result.is_valid() and result.stands_for([])
 
-  Store { starting_policy: policy, budget, share: thresholds.outcomes, held: Holdings.new() }
+  Store { starting_policy: policy, budget, share: whole_share, held: Holdings.new() }
 }
 
 // The total of the events' sizes.

@@ -22,10 +22,11 @@ import json { Json }
 import ./core/event_records
 import ./core/holdings { Held, Holdings, all_can_join, can_join, held_can_join, size_of, within }
 import ./core/policies
-import ./core/thresholds
+import ./core/thresholds { outcomes, whole_share }
 
 pub type Randomness = thresholds.Randomness
 pub type Cutoff = thresholds.Cutoff
+pub type Share = thresholds.Share
 pub type Threshold = thresholds.Threshold
 pub type BadRate = thresholds.BadRate
 pub type Policy = policies.Policy

@@ -8,13 +8,10 @@ must only panic explicitly
 
 import ./depths { Depths }
 import ./event_records { Event, EventId }
-import ./thresholds { Randomness, outcomes }
+import ./thresholds { Randomness, Share }
 
-// The least share at which an event survives. None survives at a share of 0.
-pub type Need = Int where 1 <= it <= outcomes
-
-// An event as it arrived.
-pub data Held<T: Owned> { event: Event<T>, need: Need }
+// An event as it arrived, and the least share at which it survives. None survives at a share of 0.
+pub data Held<T: Owned> { event: Event<T>, need: Share } where need > 0
 
 pub type Holdings<T: Owned> {
   // An event that goes leaves a gap, so that the others keep their positions.
@@ -35,7 +32,7 @@ pub type Holdings<T: Owned> {
   }
 
 data HeldRequest { randomness: Randomness, positions: Map<EventId, Size> = Map() }
-data Queued { need: Need, at: Size }
+data Queued { need: Share, at: Size } where need > 0
 
 fn needs_more(a: Queued, b: Queued) -> Bool { a.need > b.need }
 
@@ -82,7 +79,8 @@ pub fn Holdings.randomness_of(self, request_id: Str) -> Randomness? {
   @requests.get(request_id)?.randomness
 }
 
-pub fn Holdings.highest_need(self) -> Need? {
+pub fn Holdings.highest_need(self) -> Share? {
+  claim result != 0
   claim if @is_valid() {
     every held in @all() { result is some(need) and held.need <= need }
   }
@@ -119,7 +117,7 @@ fn Holdings.push_slot(edit self, take held: Held<T>) {
 }
 
 // Drops the events that need more than this share.
-pub fn Holdings.drop_above(edit self, share: Size) {
+pub fn Holdings.drop_above(edit self, share: Share) {
   claim if (old self).is_valid() { identical(@all(), within((old self).all(), share)) }
 
   while @highest_need() is some(need) and need > share {

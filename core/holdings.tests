@@ -1,6 +1,6 @@
 import ./event_records { Request }
 
-fn held_of(request: Int, id: Int, need: Need, size: Size = 1) -> Held<Int> {
+fn held_of(request: Int, id: Int, need: Share, size: Size = 1) -> Held<Int> {
   event =
     Event.new(Request { id: "{request}", randomness: request }, u64(id), "http", Int(need), size)
   Held { event, need }
@@ -8,8 +8,8 @@ fn held_of(request: Int, id: Int, need: Need, size: Size = 1) -> Held<Int> {
 
 // Few values, so that events often share a request or a need, and ids are used again.
 type Few = Int where 0 <= it < 4
-type Share = Int where 0 <= it <= 4
-type Step = add(Few, Few, Few, u8) | drop_above(Share)
+type SmallShare = Int where 0 <= it <= 4
+type Step = add(Few, Few, Few, u8) | drop_above(SmallShare)
 
 test "holdings agree with a plain list" (steps: List<Step>) {
   var holdings = Holdings<Int>.new(), model = List<Held<Int>>()

@@ -1,4 +1,4 @@
-// A request's random integer, and the thresholds that it has to pass.
+// A request's random integer, the thresholds that it has to pass, and the shares that lower those.
 
 must only panic explicitly
 
@@ -11,6 +11,11 @@ pub type Randomness = Int where 0 <= it < outcomes
 
 // The least random integer that a threshold lets through. The largest lets none through.
 pub type Cutoff = Int where 0 <= it <= outcomes
+
+// How much of each rate a budget leaves. It has a part for each random integer, so it can lower a
+// rate of 1 to any other.
+pub const whole_share = outcomes
+pub type Share = Int where 0 <= it <= whole_share
 
 // A sampling rate, held as an integer so that every stage makes exactly the same decision.
 pub data Threshold { cutoff: Cutoff }
