@@ -1,119 +1,7 @@
-// Meeting a size budget by lowering every kind's rate by the same share.
+// The arithmetic of shares, which both the budget in proportion and stores use. A share lowers each
+// rate by the same factor.
 
 part of tracesample
-
-// What's left of a store, and the policy that made it fit. Use that policy in place of the given
-// one, both for the events that arrive later and for the next budget.
-pub data Lowered<T: Owned> { events: List<Event<T>>, policy: Policy }
-
-// Lowers the policy's rates in proportion, just far enough that the sizes of the survivors add up
-// to no more than the budget. The events needn't have been through the policy. Like any stage, this
-// can drop a request's rare events and keep its common ones.
-//
-// The `spared` kinds keep their rates, and the rest get the room that those leave. But the budget
-// comes first, and the other kinds have a reserve of up to a tenth of it. If the spared events
-// overrun what's left, their kinds are lowered by a share of their own, until they fit.
-pub fn thin_in_proportion<T: Owned>(
-  take events: List<Event<T>>,
-  policy: Policy,
-  budget: Size,
-  spared: [Text] = [],
-) -> Lowered<T> {
-  claim result.events.sum(event => event.size) <= budget
-  claim identical(result.events, survivors(old events, result.policy))
-  claim any spared_share in 0..=whole_share {
-    any share in 0..=whole_share {
-      is_lowered_sparing(result.policy, policy, spared, spared_share, share)
-        and are_largest_fits(old events, policy, budget, spared, spared_share, share)
-    }
-  }
-
-  // A spared kind loses nothing, unless the spared events would eat into the reserve.
-  spec reserve = reserve_of(old events, policy, budget, spared)
-  claim if size_at_share(of_kinds(old events, spared), policy, whole_share) <= budget - reserve {
-    every kind in spared { result.policy.threshold(kind) == policy.threshold(kind) }
-  }
-
-  // With no kind spared, one share lowers every threshold.
-  claim if spared.is_empty() {
-    any share in 0..=whole_share {
-      is_lowered_by(result.policy, policy, share)
-        and is_largest_fit(old events, policy, budget, share)
-    }
-  }
-
-  // No kind's rate goes up.
-  claim every kind: Text {
-    result.policy.threshold(kind).cutoff >= policy.threshold(kind).cutoff
-  }
-
-  shares = largest_shares(events, policy, budget, spared)
-  lowered = sparing_policy(policy, spared, shares)
-  proof survivors_have_size_at_shares(events, policy, spared, shares, lowered)
-  Lowered { events: thin(events, lowered), policy: lowered }
-}
-
-// The spared kinds have one share, and all other kinds have another.
-data Shares { spared: Share, rest: Share }
-
-// A share acts like one threshold for all kinds, which passes that many integers, if each event's
-// integer is replaced by the highest cutoff at which it would survive.
-fn largest_shares<T: Owned>(
-  events: [Event<T>],
-  policy: Policy,
-  budget: Size,
-  spared: [Text],
-) -> Shares {
-  claim are_largest_fits(events, policy, budget, spared, result.spared, result.rest)
-
-  spared_kinds = Set.of(spared)
-  var spared_loads = List<Load>(), rest_loads = List<Load>()
-  for at, event in events {
-    invariant are_loads_of(spared_loads, of_kinds(events[..at], spared), policy)
-    invariant are_loads_of(rest_loads, not_of_kinds(events[..at], spared), policy)
-
-    needed = least_share(policy.threshold(event.kind), event.request.randomness) else continue
-    load = Load { randomness: whole_share - needed, size: event.size }
-    if spared_kinds.has(event.kind) { spared_loads.push(load) } else { rest_loads.push(load) }
-  }
-
-  // The spared kinds take their room first, from all but the reserve.
-  limit = less_reserve(budget, rest_loads)
-  spared_cutoff = budget_threshold(spared_loads, limit).cutoff
-  proof loosest_is_largest(spared_loads, of_kinds(events, spared), policy, limit, spared_cutoff)
-  room = room_left(spared_loads, spared_cutoff, budget)
-
-  spec unsorted = rest_loads
-  rest_cutoff = budget_threshold(rest_loads, room).cutoff
-  proof loosest_is_largest(unsorted, not_of_kinds(events, spared), policy, room, rest_cutoff)
-  Shares { spared: whole_share - spared_cutoff, rest: whole_share - rest_cutoff }
-}
-
-// Returns the budget less a tenth of it, or less the total of these loads if that's smaller.
-fn less_reserve(budget: Size, loads: [Load]) -> Size {
-  claim result == budget - min(budget / 10, load_from(loads, 0))
-
-  var reserve = 0
-  for load in loads { reserve = min(budget / 10, reserve + load.size) }
-
-  budget - reserve
-}
-
-// Returns what's left of the budget after the loads that pass the cutoff.
-fn room_left(loads: [Load], cutoff: Cutoff, budget: Size) -> Size {
-  proved require load_from(loads, cutoff) <= budget
-
-  claim result == budget - load_from(loads, cutoff)
-
-  var room = budget
-  for at, load in loads {
-    invariant room == budget - load_from(loads[..at], cutoff)
-
-    if load.randomness >= cutoff { room = Size.of(room - load.size) else never }
-  }
-
-  room
-}
 
 // Returns the least share at which the integer still passes, or none if it doesn't pass even now.
 fn least_share(threshold: Threshold, randomness: Randomness) -> Share? {
@@ -137,22 +25,6 @@ fn lowered_policy(policy: Policy, share: Share) -> Policy {
   Policy { others: lowered_threshold(policy.others, share), kinds }
 }
 
-fn sparing_policy(policy: Policy, spared: [Text], shares: Shares) -> Policy {
-  claim is_lowered_sparing(result, policy, spared, shares.spared, shares.rest)
-
-  var lowered = lowered_policy(policy, shares.rest)
-
-  // They're sorted so that the list's order can't show when the policy is written out.
-  kinds = spared.sorted()
-  for at, kind in kinds {
-    invariant is_lowered_sparing(lowered, policy, kinds[..at], shares.spared, shares.rest)
-
-    lowered.kinds[kind] = lowered_threshold(policy.threshold(kind), shares.spared)
-  }
-
-  lowered
-}
-
 fn lowered_threshold(threshold: Threshold, share: Share) -> Threshold {
   claim result.cutoff == cutoff_at_share(threshold, share)
   claim result.cutoff >= threshold.cutoff
@@ -160,127 +32,4 @@ fn lowered_threshold(threshold: Threshold, share: Share) -> Threshold {
   passing = outcomes - threshold.cutoff
   left = passing.mul_div(share, whole_share, :floor) else never
   Threshold { cutoff: outcomes - left }
-}
-
-// The terms use the same constants as the code, so this keeps a slip in those from changing both.
-claim outcomes == 1 << 56 and whole_share == 1 << 56
-
-// A threshold that passed k integers passes k × share / 2^56 of them, rounded down.
-pub spec fn cutoff_at_share(threshold: Threshold, share: Int) -> Int {
-  outcomes - (outcomes - threshold.cutoff) * share / whole_share
-}
-
-// It lists the same kinds as the given policy, and has each of its thresholds at this share.
-pub spec fn is_lowered_by(lowered: Policy, given: Policy, share: Int) -> Bool {
-  lowered.others.cutoff == cutoff_at_share(given.others, share) and every kind: Text {
-    lowered.kinds.has(kind) == given.kinds.has(kind)
-      and lowered.threshold(kind).cutoff == cutoff_at_share(given.threshold(kind), share)
-  }
-}
-
-// It lists the given policy's kinds and the spared ones. The spared kinds have their thresholds at
-// the first share, and all the other thresholds are at the second.
-pub spec fn is_lowered_sparing(
-  lowered: Policy,
-  given: Policy,
-  spared: [Text],
-  spared_share: Int,
-  share: Int,
-) -> Bool {
-  lowered.others.cutoff == cutoff_at_share(given.others, share) and every kind: Text {
-    lowered.kinds.has(kind) == (given.kinds.has(kind) or spared.has(kind))
-      and lowered.threshold(kind).cutoff == cutoff_at_share(
-        given.threshold(kind),
-        if spared.has(kind) { spared_share } else { share },
-      )
-  }
-}
-
-// The total size of the events that would survive at this share.
-pub spec fn size_at_share<T: Owned>(events: [Event<T>], policy: Policy, share: Int) -> Int {
-  events.sum(event => {
-    cutoff = cutoff_at_share(policy.threshold(event.kind), share)
-    if event.request.randomness >= cutoff { event.size } else { 0 }
-  })
-}
-
-// The events fit the budget at this share, and at no larger one.
-pub spec fn is_largest_fit<T: Owned>(
-  events: [Event<T>],
-  policy: Policy,
-  budget: Int,
-  share: Int,
-) -> Bool {
-  size_at_share(events, policy, share) <= budget
-    and every larger in share + 1..=whole_share { size_at_share(events, policy, larger) > budget }
-}
-
-// A tenth of the budget, or all that the kinds that aren't spared could use, if that's less.
-pub spec fn reserve_of<T: Owned>(
-  events: [Event<T>],
-  policy: Policy,
-  budget: Int,
-  spared: [Text],
-) -> Int {
-  min(budget / 10, size_at_share(not_of_kinds(events, spared), policy, whole_share))
-}
-
-// The spared events have the largest share at which they fit the budget less the reserve, and the
-// rest have the largest at which they fit the room that's left.
-pub spec fn are_largest_fits<T: Owned>(
-  events: [Event<T>],
-  policy: Policy,
-  budget: Int,
-  spared: [Text],
-  spared_share: Int,
-  share: Int,
-) -> Bool {
-  room = budget - size_at_share(of_kinds(events, spared), policy, spared_share)
-  reserve = reserve_of(events, policy, budget, spared)
-  is_largest_fit(of_kinds(events, spared), policy, budget - reserve, spared_share)
-    and is_largest_fit(not_of_kinds(events, spared), policy, room, share)
-}
-
-pub spec fn of_kinds<T: Owned>(events: [Event<T>], kinds: [Text]) -> [Event<T>] {
-  events.filter(event => kinds.has(event.kind))
-}
-
-pub spec fn not_of_kinds<T: Owned>(events: [Event<T>], kinds: [Text]) -> [Event<T>] {
-  events.filter(event => not kinds.has(event.kind))
-}
-
-// At every share, the loads take as much room as the events.
-spec fn are_loads_of<T: Owned>(loads: [Load], events: [Event<T>], policy: Policy) -> Bool {
-  every share in 0..=whole_share {
-    load_from(loads, whole_share - share) == size_at_share(events, policy, share)
-  }
-}
-
-// The loosest cutoff at which the loads fit gives the largest share at which their events do.
-proof fn loosest_is_largest<T: Owned>(
-  loads: [Load],
-  events: [Event<T>],
-  policy: Policy,
-  budget: Int,
-  cutoff: Cutoff,
-) {
-  require are_loads_of(loads, events, policy)
-  require load_from(loads, cutoff) <= budget
-  require cutoff == 0 or load_from(loads, cutoff - 1) > budget
-
-  claim is_largest_fit(events, policy, budget, whole_share - cutoff)
-}
-
-proof fn survivors_have_size_at_shares<T: Owned>(
-  events: [Event<T>],
-  policy: Policy,
-  spared: [Text],
-  shares: Shares,
-  lowered: Policy,
-) {
-  require is_lowered_sparing(lowered, policy, spared, shares.spared, shares.rest)
-
-  claim survivors(events, lowered).sum(event => event.size)
-    == size_at_share(of_kinds(events, spared), policy, shares.spared)
-      + size_at_share(not_of_kinds(events, spared), policy, shares.rest)
 }

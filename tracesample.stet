@@ -6,6 +6,9 @@ pub module
 part thinning
 part budgets
 part shares
+part share_rules
+part proportion
+part proportion_rules
 part trees
 part tree_rules
 part screening
