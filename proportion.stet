@@ -2,7 +2,7 @@
 
 part of tracesample
 
-// What's left of a store, and the policy that made it fit. Use that policy in place of the given
+// What's left of a batch, and the policy that made it fit. Use that policy in place of the given
 // one, both for the events that arrive later and for the next budget.
 pub data Lowered<T: Owned> { events: List<Event<T>>, policy: Policy }
 
@@ -56,8 +56,8 @@ pub fn thin_in_proportion<T: Owned>(
 // The spared kinds have one share, and all other kinds have another.
 data Shares { spared: Share, rest: Share }
 
-// A share acts like one threshold for all kinds, which passes that many integers, if each event's
-// integer is replaced by the highest cutoff at which it would survive.
+// This borrows the search of `thin_to_budget`, whose cutoff here is how much is cut from the whole
+// share. An event stays until that cut leaves less than the share that it needs.
 fn largest_shares<T: Owned>(
   events: [Event<T>],
   policy: Policy,
@@ -73,7 +73,7 @@ fn largest_shares<T: Owned>(
     invariant are_loads_of(rest_loads, not_of_kinds(events[..at], spared), policy)
 
     needed = least_share(policy.threshold(event.kind), event.request.randomness) else continue
-    load = Load { randomness: whole_share - needed, size: event.size }
+    load = Load { last_cutoff: whole_share - needed, size: event.size }
     if spared_kinds.has(event.kind) { spared_loads.push(load) } else { rest_loads.push(load) }
   }
 
@@ -83,6 +83,7 @@ fn largest_shares<T: Owned>(
   proof loosest_is_largest(spared_loads, of_kinds(events, spared), policy, limit, spared_cutoff)
   room = room_left(spared_loads, spared_cutoff, budget)
 
+  // The search takes these loads to sort them. This keeps them for the lemma, without a copy.
   spec unsorted = rest_loads
   rest_cutoff = budget_threshold(rest_loads, room).cutoff
   proof loosest_is_largest(unsorted, not_of_kinds(events, spared), policy, room, rest_cutoff)
@@ -109,7 +110,7 @@ fn room_left(loads: [Load], cutoff: Cutoff, budget: Size) -> Size {
   for at, load in loads {
     invariant room == budget - load_from(loads[..at], cutoff)
 
-    if load.randomness >= cutoff { room = Size.of(room - load.size) else never }
+    if load.last_cutoff >= cutoff { room = Size.of(room - load.size) else never }
   }
 
   room
