@@ -32,7 +32,7 @@ pub fn screen<T: Owned>(take events: List<Event<T>>) -> Screened<T> {
 
   claim every event in result.events { is_accepted(in_request(staying, event.request.id)) }
 
-  is_repeat = find_repeats(events)
+  is_repeat = find_repeats_in_batch(events)
   var refused = refused_requests(events, is_repeat), good = List<Event<T>>(), repeats = 0
   spec found = refused
   spec ids = refused.keys()
@@ -67,57 +67,6 @@ pub fn screen<T: Owned>(take events: List<Event<T>>) -> Screened<T> {
   prove ids_of(set_aside) == ids
   proof outside_adds_nothing(staying, ids)
   Screened { events: good, repeats, set_aside }
-}
-
-// What the copies of an event share, which is all but the payload and the threshold.
-data Heading {
-  request_id: Str,
-  randomness: Randomness,
-  id: EventId,
-  ancestors: [EventId],
-  kind: Str,
-  size: Size,
-}
-
-fn heading_of<T: Owned>(event: Event<T>) -> Heading {
-  Heading {
-    request_id: event.request.id,
-    randomness: event.request.randomness,
-    id: event.id,
-    ancestors: event.ancestors,
-    kind: event.kind,
-    size: event.size,
-  }
-}
-
-// Returns whether each event is a repeat.
-fn find_repeats<T: Owned>(events: [Event<T>]) -> List<Bool> {
-  claim marks_repeats(result, events)
-
-  // For each heading, this has the position of the copy that stays, among those seen so far.
-  var staying = Map<Heading, Size>()
-  for at, event in events {
-    invariant every heading, best in staying { best < at and heading_of(events[best]) == heading }
-    invariant every done in 0..at {
-      staying.get(heading_of(events[done])) is some(best)
-        and (best == done or is_preferred(events, best, done))
-    }
-
-    edit best = staying.get_or_insert(heading_of(event), at)
-    if event.threshold.cutoff < events[best].threshold.cutoff { best = at }
-  }
-
-  var is_repeat = List.filled(events.size, true)
-  for _, best in staying {
-    invariant is_repeat.size == events.size
-    invariant every at, event in events {
-      is_repeat[at] == (_rest.has(heading_of(event)) or staying.get(heading_of(event)) != at)
-    }
-
-    is_repeat[best] = false
-  }
-
-  is_repeat
 }
 
 // Returns the requests to set aside, by their ids, and with no events yet.

@@ -40,19 +40,10 @@ pub spec fn Store.stands_for(self, events: [Event<T>]) -> Bool {
     and identical(@arrivals(), passing_at(events, @starting_policy, @share))
 }
 
-// They're equal in all but their payloads, once both have passed this cutoff.
-spec fn is_copy<T: Owned>(other: Event<T>, event: Event<T>, cutoff: Int) -> Bool {
-  other.request == event.request
-    and other.id == event.id
-    and other.ancestors == event.ancestors
-    and other.kind == event.kind
-    and other.size == event.size
-    and max(other.threshold.cutoff, cutoff) == max(event.threshold.cutoff, cutoff)
-}
-
-pub spec fn Store.has_copy_of(self, event: Event<T>) -> Bool {
+// The event is a repeat, if it passes the current policy.
+pub spec fn Store.has_copy_at_same_threshold(self, event: Event<T>) -> Bool {
   cutoff = cutoff_at_share(@starting_policy.threshold(event.kind), @share)
-  any one in @held.all() { is_copy(one.event, event, cutoff) }
+  any one in @held.all() { are_copies_at_same_threshold(one.event, event, cutoff) }
 }
 
 // The event has a held one's id or another random integer, or the search finds a cycle. That search

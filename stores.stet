@@ -79,7 +79,8 @@ pub fn Store.offer(edit self, take event: Event<T>) -> Outcome<T> {
   }
 
   claim if before.is_valid() {
-    (result is :repeat) == (before.admits(old event) and before.has_copy_of(old event))
+    (result is :repeat)
+      == (before.admits(old event) and before.has_copy_at_same_threshold(old event))
   }
 
   claim if before.is_valid() and result is not :repeat {
@@ -96,7 +97,7 @@ pub fn Store.offer(edit self, take event: Event<T>) -> Outcome<T> {
   threshold = @starting_policy.threshold(event.kind)
   need = least_share(threshold, event.request.randomness) else return :dropped
   if need > @share { return :dropped }
-  if is_held(@held, event, lowered_threshold(threshold, @share)) { return :repeat }
+  if is_repeat_in_store(@held, event, lowered_threshold(threshold, @share)) { return :repeat }
   if conflict_with(@held, event) is some(reason) {
     conflict = Conflict { request_id: event.request.id, reason }
     return :refused(Refused { conflict, event })
@@ -194,17 +195,6 @@ fn fit<T: Owned>(edit held: Holdings<T>, share: Share, budget: Size) -> Share {
   }
 
   lowered
-}
-
-// Whether the event equals a held one in all but its payload, once both have passed the threshold.
-fn is_held<T: Owned>(held: Holdings<T>, event: Event<T>, threshold: Threshold) -> Bool {
-  claim if held.is_valid() {
-    result == any one in held.all() { is_copy(one.event, event, threshold.cutoff) }
-  }
-
-  other = held.find(event.request.id, event.id) else return false
-  heading_of(other) == heading_of(event)
-    and other.threshold.stricter(threshold) == event.threshold.stricter(threshold)
 }
 
 // What `rebuild` would say of the request's held events followed by this one. The held ones agree
