@@ -11,6 +11,8 @@ part proportion
 part proportion_rules
 part trees
 part tree_rules
+part ancestry
+part ancestry_rules
 part repeats
 part repeat_rules
 part screening
