@@ -9,6 +9,8 @@ part shares
 part share_rules
 part proportion
 part proportion_rules
+part layouts
+part layout_rules
 part trees
 part tree_rules
 part ancestry
