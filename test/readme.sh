@@ -1,6 +1,6 @@
 #!/bin/sh
-# Runs each program in README.md. The first two estimate 10,000 requests, with a standard error of
-# under 400, so one that's 3,000 out isn't bad luck.
+# Runs each program in README.md. The first and last estimate 10,000 requests, with a standard error
+# of under 400, so one that's 3,000 out isn't bad luck.
 set -eu
 mkdir -p tmp/readme
 trap 'rm -r tmp/readme' EXIT
@@ -11,7 +11,7 @@ awk '
   file { sub("local/tracesample", "tracesample"); print > file }
 ' README.md
 
-for number in 1 2; do
+for number in 1 4; do
   printed=$(stet run "tmp/readme/example$number.stet")
   estimate=${printed#about }
   estimate=${estimate% requests ran a query}
@@ -28,11 +28,11 @@ if [ "$printed" != "1000 errors and 7500 roots" ]; then
 fi
 
 # Each estimate of 200,000 has a standard error of 2,000, so one that's 5% out is five of those.
-printed=$(stet run tmp/readme/example4.stet)
+printed=$(stet run tmp/readme/example2.stet)
 for width in 32 53 64; do
   estimate=$(echo "$printed" | sed -n "s/^$width bits: about \([0-9]*\) requests$/\1/p")
   if ! { [ "$estimate" -ge 190000 ] && [ "$estimate" -le 210000 ]; }; then
-    echo "Example 4 should estimate about 200000 from $width bits, but printed: $printed"
+    echo "Example 2 should estimate about 200000 from $width bits, but printed: $printed"
     exit 1
   fi
 done
