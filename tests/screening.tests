@@ -1,6 +1,5 @@
 // Screening a batch for repeats and bad requests.
 
-import arrays
 import random
 import tracesample {
   Conflict, ConflictReason, Event, Screened, SetAside, Threshold, rebuild, screen, thin,
@@ -188,7 +187,8 @@ test "good events that came by several routes are left as the most generous woul
   rng.shuffle(edit batch)
 
   // An event arrives if it gets through any route, so that's the chance that it has to stand for.
-  generous = policy_of(arrays.map([0, 1, 2], kind => routes.map(stage => stage[kind]).min() else 8))
+  least = List.filled_by(3, kind => routes.map(stage => stage[kind]).min() else 8)
+  generous = policy_of([least[0], least[1], least[2]])
 
   screened = screen(batch)
   expect screened.set_aside == []
